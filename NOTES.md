@@ -1,0 +1,17 @@
+# Notes
+
+## Open questions about the spec
+- **Is the "rounded true value" saturated too?** Q1.15 scales by 32768, so the sine of a quarter
+  turn rounds to 32768, which no kernel may return. We compare with 32768 and count the unit that
+  saturating loses, so no setting has a bound under 1. The bounds hold under the other reading too.
+- **May the user supply a coefficient table?** We take "chosen" to mean chosen among built-in
+  tables, since a setting has to come with a stated bound.
+
+## Rules that must always hold
+1. At every angle, my sine and cosine are within the setting's stated bound of the rounded true
+   values.
+2. I never get a value outside -32767 to 32767. A value past either end saturates, and doesn't wrap.
+3. Adding half a turn to my angle exactly negates the polynomial's sine and cosine.
+4. The unrolled CORDIC gives me just what the plain iteration would, at every angle.
+5. I can call a kernel from an interrupt handler: it never allocates, frees, panics or hangs.
+6. The setting that I'm told to pick meets my error budget, and none that does was timed as faster.
