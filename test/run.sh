@@ -1,0 +1,5 @@
+#!/bin/sh
+# Tries the built program, $PROGRAM.
+set -eu
+
+test "$("$PROGRAM" eval 16384)" = "16384 32767 0"
