@@ -22,8 +22,8 @@ const start_lengths: [i32; max_iterations] = [
   326_016_437, 326_016_437,
 ]
 
-// The textbook loop.
-pub fn plain_sin_cos(angle: Angle, iterations: Iterations) -> SinCos {
+// The textbook loop, which says what `sin_cos` has to return.
+fn plain_sin_cos(angle: Angle, iterations: Iterations) -> SinCos {
   var x = start_lengths[iterations - 1], y = i32(0)
   var remaining = fixed.offset_in_quadrant(angle) << 16
   for i in 0..iterations {
@@ -38,5 +38,44 @@ pub fn plain_sin_cos(angle: Angle, iterations: Iterations) -> SinCos {
 
   fixed.rotate_to_quadrant(angle, SinCos { sin: round_to_q15(y), cos: round_to_q15(x) })
 }
+
+// The same iterations, unrolled, so that every shift and step is a constant.
+pub fn sin_cos(angle: Angle, iterations: Iterations) -> SinCos {
+  tested claim same as plain_sin_cos
+
+  remaining = fixed.offset_in_quadrant(angle) << 16
+  var rotation = Rotation { x: start_lengths[iterations - 1], y: 0, remaining }
+  rotation.step(0)
+  if iterations > 1 { rotation.step(1) }
+  if iterations > 2 { rotation.step(2) }
+  if iterations > 3 { rotation.step(3) }
+  if iterations > 4 { rotation.step(4) }
+  if iterations > 5 { rotation.step(5) }
+  if iterations > 6 { rotation.step(6) }
+  if iterations > 7 { rotation.step(7) }
+  if iterations > 8 { rotation.step(8) }
+  if iterations > 9 { rotation.step(9) }
+  if iterations > 10 { rotation.step(10) }
+  if iterations > 11 { rotation.step(11) }
+  if iterations > 12 { rotation.step(12) }
+  if iterations > 13 { rotation.step(13) }
+  if iterations > 14 { rotation.step(14) }
+  if iterations > 15 { rotation.step(15) }
+
+  first = SinCos { sin: round_to_q15(rotation.y), cos: round_to_q15(rotation.x) }
+  fixed.rotate_to_quadrant(angle, first)
+}
+
+type Rotation { x: i32, y: i32, remaining: i32 }
+
+// A processor can't predict which way a step will turn, so this takes no branch.
+inline fn Rotation.step(edit self, i: Int) {
+  sign = @remaining >> 31
+  (@x, @y) = (@x - with_sign(@y >> i, sign), @y + with_sign(@x >> i, sign))
+  @remaining -= with_sign(step_angles[i], sign)
+}
+
+// Negates the value if the sign is -1, and leaves it alone if that's 0.
+inline fn with_sign(value: i32, sign: i32) -> i32 { (value ^ sign) - sign }
 
 inline fn round_to_q15(coordinate: i32) -> Q15 { fixed.saturate((coordinate + (1 << 13)) >> 14) }

@@ -28,3 +28,10 @@ test "the ends saturate" {
   expect plain_sin_cos(32_768, max_iterations).cos == -32_767
   expect plain_sin_cos(49_152, max_iterations).sin == -32_767
 }
+
+test "the unrolled kernel matches the plain loop at every angle" {
+  iterations = each(1..=max_iterations)
+  for angle in 0..fixed.full_turn {
+    expect sin_cos(u16(angle), iterations) == plain_sin_cos(u16(angle), iterations)
+  }
+}
