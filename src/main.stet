@@ -1,11 +1,13 @@
 // The command line.
 import cli
 import ./fixed { Angle }
-import ./polynomial
+import ./setting { Setting }
 
-// Computes fixed-point sines and cosines.
+// Computes Q1.15 sines and cosines of angles from 0 to 65535, which is just short of a turn.
+// A setting is cordic1 to cordic16, for that many iterations, or poly3, poly5 or poly7, for the
+// minimax polynomial of that degree.
 type Command =
-  | eval(angles: Angles)  // print each angle with its sine and cosine
+  | eval(setting: Setting, angles: Angles)  // print each angle with its sine and cosine
 
 type Angles = List<Angle> where it.size > 0
 
@@ -14,15 +16,15 @@ Command is cli.Cli
 fn main() -> u8 {
   command = cli.read<Command>("sine") catch e { return cli.report(e) }
   match command {
-    :eval(angles) => evaluate(angles)
+    :eval(chosen, angles) => evaluate(chosen, angles)
   }
 
   0
 }
 
-fn evaluate(angles: [Angle]) {
+fn evaluate(chosen: Setting, angles: [Angle]) {
   for angle in angles {
-    value = polynomial.sin_cos(angle, :septic)
+    value = chosen.sin_cos(angle)
     Console.print("{angle} {value.sin} {value.cos}")
   }
 }

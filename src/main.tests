@@ -5,7 +5,29 @@ fn with_tool(scene: fn()) { scenarios.run(main, autostart: false, scene) }
 
 test "eval prints a line for each angle" with scenarios {
   with_tool(() => {
-    expect run_command("eval 0 8192 49152")
+    expect run_command("eval poly7 0 8192 49152")
       == CommandResult { stdout: "0 0 32767\n8192 23171 23171\n49152 -32767 0\n" }
+  })
+}
+
+test "eval uses the chosen setting" with scenarios {
+  with_tool(() => {
+    expect run_command("eval cordic2 8191") == CommandResult { stdout: "8191 10362 31086\n" }
+    expect run_command("eval poly3 16384") == CommandResult { stdout: "16384 32621 0\n" }
+  })
+}
+
+fn refusal(message: Str) -> CommandResult {
+  CommandResult { exit_code: 2, stderr: "sine: {message} (see --help)\n" }
+}
+
+test "a wrong setting or angle is refused before anything is printed" with scenarios {
+  with_tool(() => {
+    expect run_command("eval cordic17 0")
+      == refusal("SETTING has to be one of cordic1 to cordic16, poly3, poly5 and poly7")
+    expect run_command("eval poly7 0 65536") == refusal("ANGLES must be from 0 to 65535")
+    expect run_command("eval poly7 -1") == refusal("ANGLES must be from 0 to 65535")
+    expect run_command("eval poly7")
+      == refusal("too few arguments for SETTING ANGLES...: expected at least 2")
   })
 }

@@ -2,4 +2,4 @@
 # Tries the built program, $PROGRAM.
 set -eu
 
-test "$("$PROGRAM" eval 16384)" = "16384 32767 0"
+test "$("$PROGRAM" eval poly7 16384)" = "16384 32767 0"
