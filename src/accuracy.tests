@@ -1,0 +1,36 @@
+import ./polynomial
+
+test "each setting's worst errors, over every angle, are just its stated bound" {
+  chosen = each(setting.all())
+  measurement = measure(angle => chosen.sin_cos(angle))
+  expect measurement.sin.error == stated_bound(chosen)
+  expect measurement.cos.error == stated_bound(chosen)
+}
+
+test rounded {
+  0.0                => 0
+  1.0                => 32_768
+  -1.0               => -32_768
+  100.49 / 32_768.0  => 100
+  100.51 / 32_768.0  => 101
+  -100.51 / 32_768.0 => -101
+}
+
+test "an error at a single angle is found, even at the first or the last" {
+  measurement = measure(angle => {
+    var value = polynomial.sin_cos(angle, :septic)
+    if angle == 65_535 { value.sin = -10 }  // It should be -3.
+    if angle == 0 { value.cos = -32_767 }
+    value
+  })
+
+  expect measurement.sin == Worst { error: 7, angle: 65_535 }
+  expect measurement.cos == Worst { error: 65_535, angle: 0 }
+}
+
+test "the sine and the cosine both have to be within the bound" {
+  low = Worst { error: 2 }
+  high = Worst { error: 3 }
+  measurement = each(Measurement { sin: low, cos: high }, Measurement { sin: high, cos: low })
+  expect measurement.is_within(3) and not measurement.is_within(2)
+}
