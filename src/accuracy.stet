@@ -23,12 +23,18 @@ pub data Worst { error: Int = 0, angle: Angle = 0 }
 
 pub data Measurement { sin: Worst = Worst {}, cos: Worst = Worst {} }
 
-pub fn Measurement.is_within(self, bound: Int) -> Bool {
-  @sin.error <= bound and @cos.error <= bound
+fn Measurement.is_within(self, bound: Int) -> Bool { @sin.error <= bound and @cos.error <= bound }
+
+pub data Check { setting: Setting, measurement: Measurement }
+
+pub fn check(chosen: Setting) -> Check {
+  Check { setting: chosen, measurement: measure(angle => chosen.sin_cos(angle)) }
 }
 
+pub fn Check.has_passed(self) -> Bool { @measurement.is_within(stated_bound(@setting)) }
+
 // Compares a kernel with the double-precision reference at every angle.
-pub fn measure(kernel: fn(Angle) -> SinCos) -> Measurement {
+fn measure(kernel: fn(Angle) -> SinCos) -> Measurement {
   var measurement = Measurement {}
   for step in 0..fixed.full_turn {
     angle = u16(step)

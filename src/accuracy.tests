@@ -2,7 +2,7 @@ import ./polynomial
 
 test "each setting's worst errors, over every angle, are just its stated bound" {
   chosen = each(setting.all())
-  measurement = measure(angle => chosen.sin_cos(angle))
+  measurement = check(chosen).measurement
   expect measurement.sin.error == stated_bound(chosen)
   expect measurement.cos.error == stated_bound(chosen)
 }

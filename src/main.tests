@@ -31,3 +31,16 @@ test "a wrong setting or angle is refused before anything is printed" with scena
       == refusal("too few arguments for SETTING ANGLES...: expected at least 2")
   })
 }
+
+test "check reports the worst errors of the named settings, or of them all" with scenarios {
+  with_tool(() => {
+    stdout = """
+      setting   bound  sin error    at  cos error     at  result
+      poly5         3          3  2717          3    792  ok
+      cordic12     16         16     2         16  13574  ok
+
+      """
+    expect run_command("check poly5 cordic12") == CommandResult { stdout }
+    expect run_command("check").stdout.lines().count(line => line.ends_with("  ok")) == 19
+  })
+}
