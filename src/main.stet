@@ -5,6 +5,7 @@ import ./accuracy
 import ./fixed { Angle }
 import ./report
 import ./setting { Setting }
+import ./speed
 
 // Computes Q1.15 sines and cosines of angles from 0 to 65535, which is just short of a turn.
 // A setting is cordic1 to cordic16, for that many iterations, or poly3, poly5 or poly7, for the
@@ -12,6 +13,7 @@ import ./setting { Setting }
 type Command =
   | eval(setting: Setting, angles: Angles)  // print each angle with its sine and cosine
   | check(settings: List<Setting>)          // find the worst errors over all angles, in ULP
+  | time(settings: List<Setting>)           // time a call on this machine
 
 type Angles = List<Angle> where it.size > 0
 
@@ -22,6 +24,7 @@ fn main() -> u8 {
   match command {
     :eval(chosen, angles) => evaluate(chosen, angles)
     :check(named) => check(named_or_all(named))
+    :time(named) => time(named_or_all(named))
   }
 }
 
@@ -43,4 +46,9 @@ fn check(settings: [Setting]) -> u8 {
   Console.print(report.checks_table(checks).trim_end())
   if checks.all(one => one.has_passed()) { return 0 }
   io.report(1, "sine: a setting is over its stated bound")
+}
+
+fn time(settings: [Setting]) -> u8 {
+  Console.print(report.times_table(speed.time(settings)).trim_end())
+  0
 }

@@ -44,3 +44,16 @@ test "check reports the worst errors of the named settings, or of them all" with
     expect run_command("check").stdout.lines().count(line => line.ends_with("  ok")) == 19
   })
 }
+
+// The simulated clock stands still, so test/time.sh checks the figures.
+test "time has a row for each named setting" with scenarios {
+  with_tool(() => {
+    stdout = """
+      setting  bound  ns per call
+      poly5        3         0.00
+      cordic8    255         0.00
+
+      """
+    expect run_command("time poly5 cordic8") == CommandResult { stdout }
+  })
+}

@@ -1,6 +1,7 @@
 // The tables that the commands print.
 import unicode
 import ./accuracy { Check, Measurement }
+import ./speed { Timed }
 
 pub fn checks_table(checks: [Check]) -> Text {
   header: List<Text> = ["setting", "bound", "sin error", "at", "cos error", "at", "result"]
@@ -20,3 +21,14 @@ fn check_row(check: Check) -> List<Text> {
     if check.has_passed() { "ok" } else { "OVER BOUND" },
   ]
 }
+
+pub fn times_table(times: [Timed]) -> Text {
+  header: List<Text> = ["setting", "bound", "ns per call"]
+  unicode.format_table([header] + times.map(time_row), [:left, :right, :right])
+}
+
+fn time_row(timed: Timed) -> List<Text> {
+  ["{timed.setting}", "{accuracy.stated_bound(timed.setting)}", nanoseconds(timed)]
+}
+
+fn nanoseconds(timed: Timed) -> Text { (F64(timed.picoseconds) / 1000.0).to_fixed(2) }
