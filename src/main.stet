@@ -2,6 +2,7 @@
 import cli
 import io
 import ./accuracy
+import ./budget { Budget }
 import ./fixed { Angle }
 import ./report
 import ./setting { Setting }
@@ -11,20 +12,25 @@ import ./speed
 // A setting is cordic1 to cordic16, for that many iterations, or poly3, poly5 or poly7, for the
 // minimax polynomial of that degree. With no SETTINGS, a command covers them all.
 type Command =
-  | eval(setting: Setting, angles: Angles)  // print each angle with its sine and cosine
-  | check(settings: List<Setting>)          // find the worst errors over all angles, in ULP
-  | time(settings: List<Setting>)           // time a call on this machine
+  | eval(setting: Setting, angles: Angles)      // print each angle with its sine and cosine
+  | check(settings: List<Setting>)              // find the worst errors over all angles, in ULP
+  | time(settings: List<Setting>, TimeOptions)  // time a call on this machine
+
+data TimeOptions {
+  budget: Budget?,  // also name the fastest setting whose bound is at most this
+}
 
 type Angles = List<Angle> where it.size > 0
 
 Command is cli.Cli
+TimeOptions is cli.Cli { budget as "--budget ULP" }
 
 fn main() -> u8 {
   command = cli.read<Command>("sine") catch e { return cli.report(e) }
   match command {
     :eval(chosen, angles) => evaluate(chosen, angles)
     :check(named) => check(named_or_all(named))
-    :time(named) => time(named_or_all(named))
+    :time(named, options) => time(named_or_all(named), options.budget)
   }
 }
 
@@ -48,7 +54,14 @@ fn check(settings: [Setting]) -> u8 {
   io.report(1, "sine: a setting is over its stated bound")
 }
 
-fn time(settings: [Setting]) -> u8 {
-  Console.print(report.times_table(speed.time(settings)).trim_end())
+fn time(settings: [Setting], max_error: Budget?) -> u8 {
+  times = speed.time(settings)
+  Console.print(report.times_table(times).trim_end())
+
+  limit = max_error else return 0
+  pick = budget.cheapest(times, limit)
+    else return io.report(1, "sine: none of these settings stays within {limit} ULP")
+
+  Console.print(report.recommendation(pick, limit))
   0
 }

@@ -57,3 +57,17 @@ test "time has a row for each named setting" with scenarios {
     expect run_command("time poly5 cordic8") == CommandResult { stdout }
   })
 }
+
+test "time names a setting that meets the budget, or says that none does" with scenarios {
+  with_tool(() => {
+    times = run_command("time poly3 poly5").stdout
+    expect run_command("time poly3 poly5 --budget 3")
+      == CommandResult { stdout: times + "cheapest within 3 ULP: poly5, at 0.00 ns per call\n" }
+
+    stderr = "sine: none of these settings stays within 2 ULP\n"
+    expect run_command("time poly3 poly5 --budget 2")
+      == CommandResult { exit_code: 1, stdout: times, stderr }
+
+    expect run_command("time --budget -1") == refusal("--budget: can't be negative")
+  })
+}

@@ -31,4 +31,8 @@ fn time_row(timed: Timed) -> List<Text> {
   ["{timed.setting}", "{accuracy.stated_bound(timed.setting)}", nanoseconds(timed)]
 }
 
+pub fn recommendation(pick: Timed, budget: Int) -> Text {
+  "cheapest within {budget} ULP: {pick.setting}, at {nanoseconds(pick)} ns per call"
+}
+
 fn nanoseconds(timed: Timed) -> Text { (F64(timed.picoseconds) / 1000.0).to_fixed(2) }

@@ -1,0 +1,19 @@
+// Picks a setting for an error budget.
+import ./accuracy { stated_bound }
+import ./speed { Timed }
+
+// The largest error that the user can accept, in ULP.
+pub type Budget = Int where it >= 0, "can't be negative"
+
+// Returns the fastest setting that meets the budget. Of equally fast ones, it's the first.
+pub fn cheapest(times: [Timed], budget: Budget) -> Timed? {
+  claim (result is none) == every timed in times { stated_bound(timed.setting) > budget }
+  claim if result is some(pick) { times.has(pick) and stated_bound(pick.setting) <= budget }
+  claim if result is some(pick) {
+    every other in times {
+      if other.picoseconds < pick.picoseconds { stated_bound(other.setting) > budget }
+    }
+  }
+
+  times.filter(timed => stated_bound(timed.setting) <= budget).min_by(timed => timed.picoseconds)
+}

@@ -1,0 +1,22 @@
+import ./setting { Setting }
+
+const times = [
+  Timed { setting: :cordic(16), picoseconds: 900 },
+  Timed { setting: :polynomial(:cubic), picoseconds: 100 },
+  Timed { setting: :cordic(14), picoseconds: 300 },
+  Timed { setting: :polynomial(:quintic), picoseconds: 300 },
+]
+
+fn pick(budget: Budget) -> Setting? { cheapest(times, budget)?.setting }
+
+test pick {
+  0               => none
+  1               => :cordic(16)
+  3               => :polynomial(:quintic)
+  4               => :cordic(14)  // A tie goes to the first.
+  147             => :cordic(14)
+  148             => :polynomial(:cubic)
+  Int.max_value() => :polynomial(:cubic)
+}
+
+expect cheapest([], 100) is none
