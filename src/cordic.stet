@@ -68,14 +68,16 @@ pub fn sin_cos(angle: Angle, iterations: Iterations) -> SinCos {
 
 type Rotation { x: i32, y: i32, remaining: i32 }
 
-// A processor can't predict which way a step will turn, so this takes no branch.
+// A processor can't predict which way a step will turn. Choosing just the signs compiles to
+// conditional moves, so there's no branch to get wrong.
 inline fn Rotation.step(edit self, i: Int) {
-  sign = @remaining >> 31
-  (@x, @y) = (@x - with_sign(@y >> i, sign), @y + with_sign(@x >> i, sign))
-  @remaining -= with_sign(step_angles[i], sign)
+  is_past = @remaining < 0
+  (@x, @y) = (@x - negated_if(is_past, @y >> i), @y + negated_if(is_past, @x >> i))
+  @remaining -= negated_if(is_past, step_angles[i])
 }
 
-// Negates the value if the sign is -1, and leaves it alone if that's 0.
-inline fn with_sign(value: i32, sign: i32) -> i32 { (value ^ sign) - sign }
+inline fn negated_if(condition: Bool, value: i32) -> i32 {
+  if condition { -value } else { value }
+}
 
 inline fn round_to_q15(coordinate: i32) -> Q15 { fixed.saturate((coordinate + (1 << 13)) >> 14) }
