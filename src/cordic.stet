@@ -22,51 +22,63 @@ const start_lengths: [i32; max_iterations] = [
   326_016_437, 326_016_437,
 ]
 
+type Rotation { x: i32, y: i32, remaining: i32 }
+
 // The textbook loop, which says what `sin_cos` has to return.
 fn plain_sin_cos(angle: Angle, iterations: Iterations) -> SinCos {
-  var x = start_lengths[iterations - 1], y = i32(0)
-  var remaining = fixed.offset_in_quadrant(angle) << 16
+  var rotation = start(angle, iterations)
   for i in 0..iterations {
-    if remaining >= 0 {
-      (x, y) = (x - (y >> i), y + (x >> i))
-      remaining -= step_angles[i]
+    Rotation { x, y, remaining } = rotation
+    rotation = if remaining >= 0 {
+      Rotation { x: x - (y >> i), y: y + (x >> i), remaining: remaining - step_angles[i] }
     } else {
-      (x, y) = (x + (y >> i), y - (x >> i))
-      remaining += step_angles[i]
+      Rotation { x: x + (y >> i), y: y - (x >> i), remaining: remaining + step_angles[i] }
     }
   }
 
-  fixed.rotate_to_quadrant(angle, SinCos { sin: round_to_q15(y), cos: round_to_q15(x) })
+  finish(angle, rotation)
 }
 
-// The same iterations, unrolled, so that every shift and step is a constant.
+// The same iterations, unrolled, so that every shift and step is a constant. The proof follows
+// the plain loop one pass at a time.
 pub fn sin_cos(angle: Angle, iterations: Iterations) -> SinCos {
-  tested claim same as plain_sin_cos
+  claim same as plain_sin_cos
 
-  remaining = fixed.offset_in_quadrant(angle) << 16
-  var rotation = Rotation { x: start_lengths[iterations - 1], y: 0, remaining }
+  var rotation = start(angle, iterations)
   rotation.step(0)
   if iterations > 1 { rotation.step(1) }
+  prove rotation == plain_sin_cos.after(min(iterations, 2)).rotation
   if iterations > 2 { rotation.step(2) }
+  prove rotation == plain_sin_cos.after(min(iterations, 3)).rotation
   if iterations > 3 { rotation.step(3) }
+  prove rotation == plain_sin_cos.after(min(iterations, 4)).rotation
   if iterations > 4 { rotation.step(4) }
+  prove rotation == plain_sin_cos.after(min(iterations, 5)).rotation
   if iterations > 5 { rotation.step(5) }
+  prove rotation == plain_sin_cos.after(min(iterations, 6)).rotation
   if iterations > 6 { rotation.step(6) }
+  prove rotation == plain_sin_cos.after(min(iterations, 7)).rotation
   if iterations > 7 { rotation.step(7) }
+  prove rotation == plain_sin_cos.after(min(iterations, 8)).rotation
   if iterations > 8 { rotation.step(8) }
+  prove rotation == plain_sin_cos.after(min(iterations, 9)).rotation
   if iterations > 9 { rotation.step(9) }
+  prove rotation == plain_sin_cos.after(min(iterations, 10)).rotation
   if iterations > 10 { rotation.step(10) }
+  prove rotation == plain_sin_cos.after(min(iterations, 11)).rotation
   if iterations > 11 { rotation.step(11) }
+  prove rotation == plain_sin_cos.after(min(iterations, 12)).rotation
   if iterations > 12 { rotation.step(12) }
+  prove rotation == plain_sin_cos.after(min(iterations, 13)).rotation
   if iterations > 13 { rotation.step(13) }
+  prove rotation == plain_sin_cos.after(min(iterations, 14)).rotation
   if iterations > 14 { rotation.step(14) }
+  prove rotation == plain_sin_cos.after(min(iterations, 15)).rotation
   if iterations > 15 { rotation.step(15) }
+  prove rotation == plain_sin_cos.after(min(iterations, 16)).rotation
 
-  first = SinCos { sin: round_to_q15(rotation.y), cos: round_to_q15(rotation.x) }
-  fixed.rotate_to_quadrant(angle, first)
+  finish(angle, rotation)
 }
-
-type Rotation { x: i32, y: i32, remaining: i32 }
 
 // A processor can't predict which way a step will turn. Choosing just the signs compiles to
 // conditional moves, so there's no branch to get wrong.
@@ -78,6 +90,16 @@ inline fn Rotation.step(edit self, i: Int) {
 
 inline fn negated_if(condition: Bool, value: i32) -> i32 {
   if condition { -value } else { value }
+}
+
+inline fn start(angle: Angle, iterations: Iterations) -> Rotation {
+  remaining = fixed.offset_in_quadrant(angle) << 16
+  Rotation { x: start_lengths[iterations - 1], y: 0, remaining }
+}
+
+inline fn finish(angle: Angle, rotation: Rotation) -> SinCos {
+  first = SinCos { sin: round_to_q15(rotation.y), cos: round_to_q15(rotation.x) }
+  fixed.rotate_to_quadrant(angle, first)
 }
 
 inline fn round_to_q15(coordinate: i32) -> Q15 { fixed.saturate((coordinate + (1 << 13)) >> 14) }
