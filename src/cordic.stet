@@ -26,8 +26,14 @@ type Rotation { x: i32, y: i32, remaining: i32 }
 
 // The textbook loop, which says what `sin_cos` has to return.
 fn plain_sin_cos(angle: Angle, iterations: Iterations) -> SinCos {
+  // `same as` would say nothing about an angle at which this panicked.
+  claim never panics
+
   var rotation = start(angle, iterations)
   for i in 0..iterations {
+    invariant -reach(i) <= rotation.x <= reach(i) and -reach(i) <= rotation.y <= reach(i)
+    invariant -(1 << 30) <= rotation.remaining <= 1 << 30
+
     Rotation { x, y, remaining } = rotation
     rotation = if remaining >= 0 {
       Rotation { x: x - (y >> i), y: y + (x >> i), remaining: remaining - step_angles[i] }
@@ -39,10 +45,19 @@ fn plain_sin_cos(angle: Angle, iterations: Iterations) -> SinCos {
   finish(angle, rotation)
 }
 
+// A limit on each coordinate after i iterations, which shows that they fit in an i32.
+spec fn reach(i: Int) -> Int {
+  if i <= 0 { 380_000_000 } else { reach(i - 1) + (reach(i - 1) >> (i - 1)) + 1 }
+}
+
 // The same iterations, unrolled, so that every shift and step is a constant. The proof follows
 // the plain loop one pass at a time.
 pub fn sin_cos(angle: Angle, iterations: Iterations) -> SinCos {
   claim same as plain_sin_cos
+  claim never allocates
+  claim never frees
+  claim never panics
+  claim terminates
 
   var rotation = start(angle, iterations)
   rotation.step(0)

@@ -15,6 +15,11 @@ const quintic: [u32; 3] = [102_912, 42_082, 4709]
 const septic: [u32; 4] = [102_943, 42_329, 5206, 284]
 
 pub fn sin_cos(angle: Angle, table: Table) -> SinCos {
+  claim never allocates
+  claim never frees
+  claim never panics
+  claim terminates
+
   offset = fixed.offset_in_quadrant(angle)
   first = SinCos { sin: sine(offset, table), cos: sine(quarter_turn - offset, table) }
   fixed.rotate_to_quadrant(angle, first)

@@ -12,6 +12,11 @@ pub fn all() -> List<Setting> {
 }
 
 pub fn Setting.sin_cos(self, angle: Angle) -> SinCos {
+  claim never allocates
+  claim never frees
+  claim never panics
+  claim terminates
+
   match self {
     :cordic(iterations) => cordic.sin_cos(angle, iterations)
     :polynomial(table) => polynomial.sin_cos(angle, table)
