@@ -17,7 +17,13 @@ pub type Offset = i32 where 0 <= it <= quarter_turn
 
 pub inline fn offset_in_quadrant(angle: Angle) -> Offset { i32(angle % quarter_turn) }
 
-pub inline fn saturate(value: i32) -> Q15 { i16(value.clamp(-32_767, 32_767)) }
+pub inline fn saturate(value: i32) -> Q15 {
+  claim if value > 32_767 { result == 32_767 }
+  claim if value < -32_767 { result == -32_767 }
+  claim if -32_767 <= value <= 32_767 { result == value }
+
+  i16(value.clamp(-32_767, 32_767))
+}
 
 // Returns an angle's sine and cosine, given those of its offset in its quadrant.
 pub inline fn rotate_to_quadrant(angle: Angle, first: SinCos) -> SinCos {

@@ -25,6 +25,12 @@ pub fn sin_cos(angle: Angle, table: Table) -> SinCos {
   fixed.rotate_to_quadrant(angle, first)
 }
 
+// The sum wraps, as angles do.
+pub proof fn half_a_turn_negates(angle: Angle, table: Table) {
+  claim sin_cos(angle +% fixed.half_turn, table).sin == -sin_cos(angle, table).sin
+  claim sin_cos(angle +% fixed.half_turn, table).cos == -sin_cos(angle, table).cos
+}
+
 // Evaluates the polynomial by Horner's rule. An offset is x in Q14, and the square and the sum are
 // in Q16. Keeping the square in Q15 would add a unit to the worst error.
 inline fn sine(offset: Offset, table: Table) -> Q15 {
