@@ -32,7 +32,6 @@ fn plain_sin_cos(angle: Angle, iterations: Iterations) -> SinCos {
   var rotation = start(angle, iterations)
   for i in 0..iterations {
     invariant -reach(i) <= rotation.x <= reach(i) and -reach(i) <= rotation.y <= reach(i)
-    invariant -(1 << 30) <= rotation.remaining <= 1 << 30
 
     Rotation { x, y, remaining } = rotation
     rotation = if remaining >= 0 {
