@@ -15,3 +15,11 @@
 4. The unrolled CORDIC gives me just what the plain iteration would, at every angle.
 5. I can call a kernel from an interrupt handler: it never allocates, frees, panics or hangs.
 6. The setting that I'm told to pick meets my error budget, and none that does was timed as faster.
+
+## Other rules
+- CORDIC takes at most 16 iterations, since those already reach the least possible bound.
+- A setting is timed by the median of its rounds, over every angle in a fixed, shuffled order. Each
+  angle is a call of its own, and its time includes choosing the kernel and the setting.
+- Of equally fast settings that meet the budget, the first one listed is picked. Times are compared
+  in picoseconds, before they're rounded for printing.
+- A budget of 0 is accepted, and no setting meets it.
