@@ -19,7 +19,7 @@
 ## Other rules
 - CORDIC takes at most 16 iterations, since those already reach the least possible bound.
 - A setting is timed by the median of its rounds, over every angle in a fixed, shuffled order. Each
-  angle is a call of its own, and its time includes choosing the kernel and the setting.
+  angle is a call of its own, and its time includes a nanosecond or two for the timing loop.
 - Of equally fast settings that meet the budget, the first one listed is picked. Times are compared
   in picoseconds, before they're rounded for printing.
 - A budget of 0 is accepted, and no setting meets it.

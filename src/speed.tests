@@ -1,10 +1,10 @@
-test "the batches hold every angle once" {
-  angles = shuffled_batches().flat_map(batch => copy batch[..])
+test "the timed inputs hold every angle once" {
+  angles = shuffled_angles()
   expect not angles.is_sorted()
   expect angles.sorted() == List.filled_by(65_536, step => u16(step))
 }
 
-test "a call's time is its share of the median batch" {
-  case = timing.Case { name: "poly7", samples_ns: [9000.0, 512.0, 640.0] }
-  expect picoseconds_per_call(case) == 2500
+test "a call's time is the median of its rounds" {
+  case = timing.Case { name: "poly7", samples_ns: [90.0, 2.0, 2.5] }
+  expect median_picoseconds(case) == 2500
 }
