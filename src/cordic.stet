@@ -25,7 +25,7 @@ const start_lengths: [i32; max_iterations] = [
 type Rotation { x: i32, y: i32, remaining: i32 }
 
 // The textbook loop, which says what `sin_cos` has to return.
-fn plain_sin_cos(angle: Angle, iterations: Iterations) -> SinCos {
+pub fn plain_sin_cos(angle: Angle, iterations: Iterations) -> SinCos {
   // `same as` would say nothing about an angle at which this panicked.
   claim never panics
 

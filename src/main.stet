@@ -3,10 +3,16 @@ import cli
 import io
 import ./accuracy
 import ./budget { Budget }
+import ./cordic
 import ./fixed { Angle }
+import ./polynomial
 import ./report
 import ./setting { Setting }
 import ./speed
+
+// The kernels' rules are proved of `Setting.sin_cos`, so no command may go around it.
+claim never uses cordic.sin_cos except [Setting.sin_cos]
+claim never uses polynomial.sin_cos except [Setting.sin_cos]
 
 // Computes Q1.15 sines and cosines of angles from 0 to 65535, which is just short of a turn.
 // A setting is cordic1 to cordic16, for that many iterations, or poly3, poly5 or poly7, for the

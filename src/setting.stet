@@ -11,7 +11,13 @@ pub fn all() -> List<Setting> {
     + polynomial.Table.all.map(table => Setting.polynomial(table))
 }
 
+// The commands reach the kernels only through this, so it repeats their rules.
 pub fn Setting.sin_cos(self, angle: Angle) -> SinCos {
+  claim if self is :cordic(iterations) { result == cordic.plain_sin_cos(angle, iterations) }
+  claim if self is :polynomial(table) { result == polynomial.sin_cos(angle, table) }
+
+  // The result's type implies this. It's here so that the type can't be widened unnoticed.
+  claim -32_767 <= result.sin <= 32_767 and -32_767 <= result.cos <= 32_767
   claim never allocates
   claim never frees
   claim never panics
@@ -21,6 +27,14 @@ pub fn Setting.sin_cos(self, angle: Angle) -> SinCos {
     :cordic(iterations) => cordic.sin_cos(angle, iterations)
     :polynomial(table) => polynomial.sin_cos(angle, table)
   }
+}
+
+// The sum wraps, as angles do.
+pub proof fn half_a_turn_negates(chosen: Setting, angle: Angle) {
+  require chosen is :polynomial(_)
+
+  claim chosen.sin_cos(angle +% 32_768).sin == -chosen.sin_cos(angle).sin
+  claim chosen.sin_cos(angle +% 32_768).cos == -chosen.sin_cos(angle).cos
 }
 
 Setting is Shown {
