@@ -18,16 +18,47 @@ const cordic_bounds = [
   23_170, 12_808, 7846, 4070, 2025, 1022, 511, 255, 128, 64, 32, 16, 8, 4, 2, 1,
 ]
 
+// What a bound promises: at every angle, neither result is further than that from the reference.
+pub spec fn stays_within(chosen: Setting, bound: Int) -> Bool {
+  every angle: Angle {
+    -bound <= chosen.sin_cos(angle).sin - true_sin(angle) <= bound
+      and -bound <= chosen.sin_cos(angle).cos - true_cos(angle) <= bound
+  }
+}
+
 // The largest error, and the first angle that has it.
 pub data Worst { error: Int = 0, angle: Angle = 0 }
 
 pub data Measurement { sin: Worst = Worst {}, cos: Worst = Worst {} }
+
+// Whether this is right for the angles below `end`.
+spec fn Worst.describes(self, end: Int, error_at: fn(Angle) -> Int) -> Bool {
+  if end == 0 { return self == Worst {} }
+
+  @angle < end
+    and @error == error_at(@angle)
+    and every angle: Angle {
+      if angle < end { error_at(angle) <= @error }
+    }
+    and every angle: Angle {
+      if angle < @angle { error_at(angle) < @error }
+    }
+}
+
+spec fn Measurement.describes(self, end: Int, kernel: fn(Angle) -> SinCos) -> Bool {
+  @sin.describes(end, angle => (kernel(angle).sin - true_sin(angle)).abs())
+    and @cos.describes(end, angle => (kernel(angle).cos - true_cos(angle)).abs())
+}
 
 fn Measurement.is_within(self, bound: Int) -> Bool { @sin.error <= bound and @cos.error <= bound }
 
 pub data Check { setting: Setting, measurement: Measurement }
 
 pub fn check(chosen: Setting) -> Check {
+  claim result.setting == chosen
+  claim result.measurement.describes(65_536, angle => chosen.sin_cos(angle))
+  claim result.has_passed() == stays_within(chosen, stated_bound(chosen))
+
   Check { setting: chosen, measurement: measure(angle => chosen.sin_cos(angle)) }
 }
 
@@ -35,13 +66,16 @@ pub fn Check.has_passed(self) -> Bool { @measurement.is_within(stated_bound(@set
 
 // Compares a kernel with the double-precision reference at every angle.
 fn measure(kernel: fn(Angle) -> SinCos) -> Measurement {
+  claim result.describes(fixed.full_turn, kernel)
+
   var measurement = Measurement {}
   for step in 0..fixed.full_turn {
+    invariant measurement.describes(step, kernel)
+
     angle = u16(step)
     value = kernel(angle)
-    radians = F64(angle) * tau / F64(fixed.full_turn)
-    measurement.sin.record(angle, (value.sin - rounded(radians.sin())).abs())
-    measurement.cos.record(angle, (value.cos - rounded(radians.cos())).abs())
+    measurement.sin.record(angle, (value.sin - true_sin(angle)).abs())
+    measurement.cos.record(angle, (value.cos - true_cos(angle)).abs())
   }
 
   measurement
@@ -50,6 +84,12 @@ fn measure(kernel: fn(Angle) -> SinCos) -> Measurement {
 fn Worst.record(edit self, angle: Angle, error: Int) {
   if error > @error { self = Worst { error, angle } }
 }
+
+// The reference. The claims take it as given, so test/run.sh works the errors out without it.
+fn true_sin(angle: Angle) -> Int { rounded(radians(angle).sin()) }
+fn true_cos(angle: Angle) -> Int { rounded(radians(angle).cos()) }
+
+fn radians(angle: Angle) -> F64 { F64(angle) * tau / F64(fixed.full_turn) }
 
 // This doesn't saturate, so 1.0 is 32768, and a kernel's 32767 counts as an error of one unit.
 fn rounded(true_value: F64) -> Int {

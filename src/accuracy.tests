@@ -7,6 +7,18 @@ test "each setting's worst errors, over every angle, are just its stated bound" 
   expect measurement.cos.error == stated_bound(chosen)
 }
 
+fn reference(angle: Angle) -> (Int, Int) { (true_sin(angle), true_cos(angle)) }
+
+test reference {
+  0      => (0, 32_768)
+  1      => (3, 32_768)  // A step is pi units.
+  8192   => (23_170, 23_170)
+  16_384 => (32_768, 0)
+  32_768 => (0, -32_768)
+  49_152 => (-32_768, 0)
+  65_535 => (-3, 32_768)
+}
+
 test rounded {
   0.0                => 0
   1.0                => 32_768
