@@ -1,5 +1,6 @@
 // Picks a setting for an error budget.
-import ./accuracy { stated_bound }
+import ./accuracy { stated_bound, stays_within }
+import ./bounds
 import ./speed { Timed }
 
 // The largest error that the user can accept, in ULP.
@@ -13,6 +14,11 @@ pub fn cheapest(times: [Timed], budget: Budget) -> Timed? {
     every other in times {
       if other.picoseconds < pick.picoseconds { stated_bound(other.setting) > budget }
     }
+  }
+
+  // Whatever bounds are stated, the pick is never less accurate than the user asked for.
+  claim if result is some(pick) { stays_within(pick.setting, budget) } by {
+    if result is some(pick) { bounds.stated_bound_holds(pick.setting) }
   }
 
   times.filter(timed => stated_bound(timed.setting) <= budget).min_by(timed => timed.picoseconds)

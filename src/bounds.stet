@@ -1,0 +1,22 @@
+// Proves the stated bounds. The prover can't work out a sine, so the compiler runs `check` on every
+// setting, and that function's claims say what it means to have passed.
+import ./accuracy { stated_bound, stays_within }
+import ./setting { Setting }
+
+pub proof fn stated_bound_holds(chosen: Setting) {
+  claim stays_within(chosen, stated_bound(chosen))
+
+  // The compiler has worked this list out, and no setting is missing from it.
+  prove passed.settings.has(chosen)
+}
+
+// The prover sees a constant's value, but not the code that made it. This type links the two.
+type Passed { settings: List<Setting> }
+  claim every chosen in @settings { stays_within(chosen, stated_bound(chosen)) }
+
+// This takes a few seconds, which `stet prove` remarks on. Builds and tests don't compute it.
+const passed = check_every_setting()
+
+fn check_every_setting() -> Passed {
+  Passed { settings: setting.all().filter(chosen => accuracy.check(chosen).has_passed()) }
+}
