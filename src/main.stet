@@ -1,7 +1,7 @@
 // The command line.
 import cli
 import io
-import ./accuracy
+import ./accuracy { Check, stated_bound, stays_within }
 import ./budget { Budget }
 import ./cordic
 import ./fixed { Angle }
@@ -32,6 +32,9 @@ Command is cli.Cli
 TimeOptions is cli.Cli { budget as "--budget ULP" }
 
 fn main() -> u8 {
+  // No test can see this, since every real setting passes.
+  claim every check returned code { result == code }
+
   command = cli.read<Command>("sine") catch e { return cli.report(e) }
   match command {
     :eval(chosen, angles) => evaluate(chosen, angles)
@@ -54,7 +57,15 @@ fn evaluate(chosen: Setting, angles: [Angle]) -> u8 {
 }
 
 fn check(settings: [Setting]) -> u8 {
-  checks = settings.map(accuracy.check)
+  claim (result == 0) == every chosen in settings { stays_within(chosen, stated_bound(chosen)) }
+
+  report_checks(settings.map(accuracy.check))
+}
+
+// No real setting is over its bound, so tests call this with checks of their own.
+fn report_checks(checks: [Check]) -> u8 {
+  claim result == if (any one in checks { not one.has_passed() }) { 1 } else { 0 }
+
   Console.print(report.checks_table(checks).trim_end())
   if checks.all(one => one.has_passed()) { return 0 }
   io.report(1, "sine: a setting is over its stated bound")

@@ -1,5 +1,6 @@
 // These tests run the real main on a simulated machine.
 import server/scenarios { CommandResult, run_command }
+import ./accuracy { Measurement, Worst }
 
 fn with_tool(scene: fn()) { scenarios.run(main, autostart: false, scene) }
 
@@ -43,6 +44,19 @@ test "check reports the worst errors of the named settings, or of them all" with
     expect run_command("check poly5 cordic12") == CommandResult { stdout }
     expect run_command("check").stdout.lines().count(line => line.ends_with("  ok")) == 19
   })
+}
+
+test "check fails if one setting is over its bound, wherever it's listed" {
+  passing = Check { setting: :polynomial(:quintic), measurement: Measurement {} }
+  var checks = [passing; 3]
+  expect report_checks(checks) == 0
+  expect Log.line never called
+
+  over = each(0..3)
+  checks[over].measurement.cos = Worst { error: 4 }
+  expect report_checks(checks) == 1
+  expect Console.print.calls[1].args.t.lines()[over + 1].ends_with("OVER BOUND")
+  expect Log.line.calls.map(call => "{call.args.s}") == ["sine: a setting is over its stated bound"]
 }
 
 // The simulated clock stands still, so test/time.sh checks the figures.
