@@ -1,19 +1,30 @@
 // Times the kernels on this machine.
 import random
 import extra/timing
-import ./fixed { Angle }
+import ./fixed { Angle, SinCos }
 import ./setting { Setting }
 
 // The median time of one call, which gives both a sine and a cosine.
 pub data Timed { setting: Setting, picoseconds: Int }
 
+pub fn time(settings: [Setting]) -> List<Timed> {
+  time_kernel(settings, (chosen, angle) => {
+    // A time can't show which kernel ran, so this is proved.
+    claim result == chosen.sin_cos(angle)
+
+    chosen.sin_cos(angle)
+  })
+}
+
+// Tests pass a kernel that takes a known time.
+//
 // Each angle is an input of its own, as it is in firmware. A loop over a batch could be vectorized,
 // and would look cheaper than it is.
-pub fn time(settings: [Setting]) -> List<Timed> {
+fn time_kernel(settings: [Setting], kernel: fn(Setting, Angle) -> SinCos) -> List<Timed> {
   angles = timing.inputs(shuffled_angles())
   report = timing.run(timing.Options { time_per_case: 200ms }, (edit bench) => {
     for chosen in settings {
-      bench.time("{chosen}", angles, angle => chosen.sin_cos(angle))
+      bench.time("{chosen}", angles, angle => kernel(chosen, angle))
     }
   })
 

@@ -1,3 +1,48 @@
+import clock { FineClock }
+
+// Only the kernel moves this clock.
+shared type KernelClock { now_ns: Int = 0 }
+
+KernelClock is FineClock {
+  fn nanos(self) -> Int { @now_ns }
+}
+
+fn KernelClock.advance(edit self, ns: Int) { @now_ns += ns }
+
+// These are slow, so that a few passes over the angles fill a setting's time.
+fn cost_ns(chosen: Setting) -> Int {
+  match chosen {
+    :cordic(iterations) => 2000 * iterations
+    :polynomial(table) => 1001 * table.degree
+  }
+}
+
+test "each row has the time of one call at its own setting" with FineClock = KernelClock {} {
+  times = time_kernel([:cordic(16), :polynomial(:cubic), :cordic(2), :cordic(16)], (chosen, _) => {
+    FineClock.advance(cost_ns(chosen))
+    SinCos { sin: 0, cos: 0 }
+  })
+
+  expect times == [
+    Timed { setting: :cordic(16), picoseconds: 32_000_000 },
+    Timed { setting: :polynomial(:cubic), picoseconds: 3_003_000 },
+    Timed { setting: :cordic(2), picoseconds: 4_000_000 },
+    Timed { setting: :cordic(16), picoseconds: 32_000_000 },
+  ]
+}
+
+test "a setting is timed in whole passes over the shuffled angles" {
+  var seen = List<Angle>()
+  _ = time_kernel([:cordic(1)], (_, angle) => {
+    seen.push(angle)
+    SinCos { sin: 0, cos: 0 }
+  })
+
+  angles = shuffled_angles()
+  expect not seen.is_empty()
+  expect seen.chunks(65_536).all(pass => pass == angles)
+}
+
 test "the timed inputs hold every angle once" {
   angles = shuffled_angles()
   expect not angles.is_sorted()
