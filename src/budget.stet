@@ -16,6 +16,15 @@ pub fn cheapest(times: [Timed], budget: Budget) -> Timed? {
     }
   }
 
+  // Every setting that's listed before the pick is slower, or misses the budget.
+  claim if result is some(pick) {
+    every at in 0..times.size {
+      if not times[..=at].has(pick) and stated_bound(times[at].setting) <= budget {
+        times[at].picoseconds > pick.picoseconds
+      }
+    }
+  }
+
   // Whatever bounds are stated, the pick is never less accurate than the user asked for.
   claim if result is some(pick) { stays_within(pick.setting, budget) } by {
     if result is some(pick) { bounds.stated_bound_holds(pick.setting) }

@@ -19,4 +19,10 @@ test pick {
   Int.max_value() => :polynomial(:cubic)
 }
 
+test "times that print alike are still told apart" {
+  slower = Timed { setting: :cordic(16), picoseconds: 7001 }
+  faster = Timed { setting: :polynomial(:septic), picoseconds: 7000 }
+  expect cheapest([slower, faster], 1) == faster
+}
+
 expect cheapest([], 100) is none

@@ -72,6 +72,13 @@ fn report_checks(checks: [Check]) -> u8 {
 }
 
 fn time(settings: [Setting], max_error: Budget?) -> u8 {
+  // The table and the pick come from one timing of these settings, and from the user's budget.
+  claim speed.time.calls.size == 1
+  claim before report.times_table(shown) { speed.time(settings) returned shown }
+  claim before report.recommendation(pick, limit) {
+    max_error == limit and any speed.time returned times { budget.cheapest(times, limit) == pick }
+  }
+
   times = speed.time(settings)
   Console.print(report.times_table(times).trim_end())
 

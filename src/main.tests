@@ -82,6 +82,9 @@ test "time names a setting that meets the budget, or says that none does" with s
     expect run_command("time poly3 poly5 --budget 2")
       == CommandResult { exit_code: 1, stdout: times, stderr }
 
+    expect run_command("time poly7 --budget 0").stderr
+      == "sine: none of these settings stays within 0 ULP\n"
+
     expect run_command("time --budget -1") == refusal("--budget: can't be negative")
   })
 }

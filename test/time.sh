@@ -16,3 +16,14 @@ awk '
     exit is_wrong
   }
 ' times
+
+# The pick is the row with the least time among those within the budget. Here the fastest isn't
+# within it, and the best of the rest is neither first nor last. Noise can't fail this, since the
+# answer is worked out from the table that was printed.
+"$PROGRAM" time cordic16 poly3 poly7 cordic14 --budget 4 > pick
+cat pick
+awk '
+  NF == 3 && $2 <= 4 { time[$1 ","] = $3; if (least == "" || $3 < least) least = $3 }
+  /^cheapest within 4 ULP: / { is_right = ($5 in time) && time[$5] == least && $7 == least }
+  END { exit !is_right }
+' pick
