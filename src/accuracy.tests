@@ -7,6 +7,14 @@ test "each setting's worst errors, over every angle, are just its stated bound" 
   expect measurement.cos.error == stated_bound(chosen)
 }
 
+const readme: Str = embed "../README.md"
+
+test "README.md's table gives the stated bounds" {
+  rows = readme.lines().filter(line => line.starts_with("| `"))
+  listed = rows.map(row => row.trim_suffix(" |").cut_last('|').1 else "")
+  expect listed.join(",").trim() == setting.all().map(chosen => "{stated_bound(chosen)}").join(", ")
+}
+
 fn reference(angle: Angle) -> (Int, Int) { (true_sin(angle), true_cos(angle)) }
 
 test reference {
