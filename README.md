@@ -46,20 +46,40 @@ If you name no settings, `check` and `time` cover them all. The exit code is 1 i
 its bound or none meets the budget, and 2 for a wrong command line.
 
 ## What's proved
-For every angle and setting:
-- The kernels never allocate, free, overflow, panic or loop forever.
-- Their results are from -32767 to 32767. The step that narrows a result to 16 bits saturates, and
+For every angle and setting, of the one function by which the commands reach the kernels:
+- The sine and cosine are within the stated bound of the reference. The proof has the compiler run
+  every angle. It takes the reference as given, which is Stet's double-precision sine and cosine,
+  rounded. That those are the true values is only tested.
+- The results are from -32767 to 32767. The step that narrows a result to 16 bits saturates, and
   doesn't wrap.
 - Adding half a turn exactly negates the polynomial's sine and cosine.
 - The unrolled CORDIC gives the same result as the plain loop. The two share their tables, their
-  starting vector and their final rounding, which only the tests show to be right.
+  starting vector and their final rounding, so only the bounds and the tests cover those.
+- It never overflows, panics or loops forever. The compiler checks that it never allocates or frees.
 
-And given the times, the setting that's picked has a stated bound within the budget, and no faster
-one does. One is picked whenever any qualifies.
+Of `check`:
+- It finds each setting's worst errors against the reference, and the first angles that have them.
+- Its exit code is 0 just when every setting that it covers is within its bound.
+
+Of `time`:
+- The call that's timed gives the sine and cosine of the setting that it's passed. Measuring that
+  call, and putting its time in the right row, are only tested.
+- The table and the pick are made from the same times, and the pick from the budget that was read.
+- The pick's stated bound is within the budget, and so is its error at every angle. No setting with
+  a stated bound within the budget was timed as faster, and a tie goes to the first one listed. One
+  is picked whenever any qualifies.
+
+The proofs stop short of reading the command line and of printing.
 
 ## What's tested
-- The error bounds, on every angle at every setting. Each is the exact worst error. A script checks
-  the built program's output again with awk's sine and cosine.
+- The error bounds again, on the built program's output for every angle at every setting, against
+  awk's sine and cosine.
+- That each bound is the exact worst error, so that a budget never rules out a setting that would
+  have met it, and that the table above lists those bounds.
 - That CORDIC's tables follow their formulas, and that the polynomials' coefficients are minimax
   ones rounded to Q16.
-- The command line, the printed tables and the timing.
+- The timing. With a kernel that takes a known time on a fake clock, each row gets its own setting's
+  time for one call. On the real clock, a script checks that `cordic16` is well behind the cheap
+  settings, and that the pick agrees with the table. Nothing checks how accurate a real time is.
+- The command line and the printed tables, including that times are in nanoseconds and what `check`
+  says of a setting that's over its bound.
