@@ -53,3 +53,32 @@ test "a call's time is the median of its rounds" {
   case = timing.Case { name: "poly7", samples_ns: [90.0, 2.0, 2.5] }
   expect median_picoseconds(case) == 2500
 }
+
+// The wall clock of a program that shares a processor: after each turn of work, it has to wait.
+shared type BusyClock { turn_ns: Int, wait_ns: Int, work_ns: Int = 0, early_reads: Int = 0 }
+
+BusyClock is FineClock {
+  fn nanos(edit self) -> Int {
+    // If the clock stood still before the first call, there would be just one round.
+    if @work_ns == 0 { @early_reads += 1 }
+    @early_reads + @work_ns + @work_ns / @turn_ns * @wait_ns
+  }
+}
+
+fn BusyClock.work(edit self, ns: Int) { @work_ns += ns }
+
+// The picoseconds that are reported for two settings, given the work that a call of each takes.
+fn time_two(take clock: BusyClock, first_ns: Int, second_ns: Int) -> List<Int> {
+  with FineClock = take clock {
+    times = time_kernel([:cordic(12), :cordic(13)], (chosen, _) => {
+      FineClock.work(if chosen == :cordic(12) { first_ns } else { second_ns })
+      SinCos { sin: 0, cos: 0 }
+    })
+
+    times.map(timed => timed.picoseconds)
+  }
+}
+
+test "waiting for a processor that three other programs share isn't counted" {
+  expect time_two(BusyClock { turn_ns: 3_000_000, wait_ns: 9_000_000 }, 36, 39) == [36_000, 39_000]
+}
