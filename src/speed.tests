@@ -82,3 +82,19 @@ fn time_two(take clock: BusyClock, first_ns: Int, second_ns: Int) -> List<Int> {
 test "waiting for a processor that three other programs share isn't counted" {
   expect time_two(BusyClock { turn_ns: 3_000_000, wait_ns: 9_000_000 }, 36, 39) == [36_000, 39_000]
 }
+
+// A call takes up to some three times as long as cordic16's does on a server, and a turn is as
+// short or as long as a scheduler makes it.
+type CallNs = Int where 20 <= it <= 100
+type TurnNs = Int where 1_500_000 <= it <= 20_000_000
+type OtherPrograms = Int where 1 <= it <= 64
+
+test "however the processor is shared, a time is just the call's own work" (
+  first_ns: CallNs,
+  second_ns: CallNs,
+  turn_ns: TurnNs,
+  others: OtherPrograms,
+) {
+  clock = BusyClock { turn_ns, wait_ns: others * turn_ns }
+  expect time_two(clock, first_ns, second_ns) == [first_ns * 1000, second_ns * 1000]
+}
