@@ -18,8 +18,9 @@
 
 ## Other rules
 - CORDIC takes at most 16 iterations, since those already reach the least possible bound.
-- A setting is timed by the median of its rounds, over every angle in a fixed, shuffled order. Each
-  angle is a call of its own, and its time includes a nanosecond or two for the timing loop.
+- A setting's time is that of its fastest round, so that other programs don't add to it. Each round
+  takes the next 4,096 angles of a fixed, shuffled order. Each angle is a call of its own, and its
+  time includes a nanosecond or two for the timing loop.
 - Of equally fast settings that meet the budget, the first one listed is picked. Times are compared
   in picoseconds, before they're rounded for printing.
 - A budget of 0 is accepted, and no setting meets it.

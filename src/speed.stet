@@ -4,7 +4,7 @@ import extra/timing
 import ./fixed { Angle, SinCos }
 import ./setting { Setting }
 
-// The median time of one call, which gives both a sine and a cosine.
+// The time of one call, which gives both a sine and a cosine.
 pub data Timed { setting: Setting, picoseconds: Int }
 
 pub fn time(settings: [Setting]) -> List<Timed> {
@@ -16,13 +16,21 @@ pub fn time(settings: [Setting]) -> List<Timed> {
   })
 }
 
+// A round that other programs interrupt takes far too long, so the fastest round counts, and rounds
+// are much shorter than a scheduler's turn. A pass over every angle could outlast one.
+const angles_per_round = 4096
+const options = timing.Options { time_per_case: 100ms, rounds: 3200 }
+
 // Tests pass a kernel that takes a known time.
 //
 // Each angle is an input of its own, as it is in firmware. A loop over a batch could be vectorized,
 // and would look cheaper than it is.
 fn time_kernel(settings: [Setting], kernel: fn(Setting, Angle) -> SinCos) -> List<Timed> {
-  angles = timing.inputs(shuffled_angles())
-  report = timing.run(timing.Options { time_per_case: 200ms }, (edit bench) => {
+  parts = shuffled_angles().chunks(angles_per_round).map(part => timing.inputs(part))
+  var round = 0
+  report = timing.run(options, (edit bench) => {
+    angles = parts[round % parts.size]
+    round += 1
     for chosen in settings {
       bench.time("{chosen}", angles, angle => kernel(chosen, angle))
     }
@@ -30,7 +38,7 @@ fn time_kernel(settings: [Setting], kernel: fn(Setting, Angle) -> SinCos) -> Lis
 
   settings.map(chosen => {
     case = report.get("{chosen}") else panic("every setting was timed")
-    Timed { setting: chosen, picoseconds: median_picoseconds(case) }
+    Timed { setting: chosen, picoseconds: best_picoseconds(case) }
   })
 }
 
@@ -41,6 +49,6 @@ fn shuffled_angles() -> List<Angle> {
   angles
 }
 
-fn median_picoseconds(case: timing.Case) -> Int {
-  (case.median() * 1000.0).round().to_int() else panic("a time is finite")
+fn best_picoseconds(case: timing.Case) -> Int {
+  (case.best() * 1000.0).round().to_int() else panic("a time is finite")
 }

@@ -31,16 +31,18 @@ test "each row has the time of one call at its own setting" with FineClock = Ker
   ]
 }
 
-test "a setting is timed in whole passes over the shuffled angles" {
+test "a setting's rounds go through all the shuffled angles, again and again"
+    with FineClock = BusyClock { turn_ns: 1, wait_ns: 0 } {
   var seen = List<Angle>()
   _ = time_kernel([:cordic(1)], (_, angle) => {
+    FineClock.work(500)
     seen.push(angle)
     SinCos { sin: 0, cos: 0 }
   })
 
   angles = shuffled_angles()
-  expect not seen.is_empty()
-  expect seen.chunks(65_536).all(pass => pass == angles)
+  expect seen.size >= 2 * 65_536
+  expect seen.chunks(65_536).all(pass => pass == angles[..pass.size])
 }
 
 test "the timed inputs hold every angle once" {
@@ -49,9 +51,9 @@ test "the timed inputs hold every angle once" {
   expect angles.sorted() == List.filled_by(65_536, step => u16(step))
 }
 
-test "a call's time is the median of its rounds" {
+test "a call's time is that of its fastest round" {
   case = timing.Case { name: "poly7", samples_ns: [90.0, 2.0, 2.5] }
-  expect median_picoseconds(case) == 2500
+  expect best_picoseconds(case) == 2000
 }
 
 // The wall clock of a program that shares a processor: after each turn of work, it has to wait.
