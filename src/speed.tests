@@ -1,15 +1,25 @@
 import clock { FineClock }
 
-// Only the kernel moves this clock.
-shared type KernelClock { now_ns: Int = 0 }
-
-KernelClock is FineClock {
-  fn nanos(self) -> Int { @now_ns }
+// The wall clock of a program whose only work is the kernel's. After each turn of that work, the
+// program waits while others have the processor.
+shared type KernelClock {
+  turn_ns: Int = 3_000_000,
+  wait_ns: Int = 0,
+  work_ns: Int = 0,
+  early_reads: Int = 0,
 }
 
-fn KernelClock.advance(edit self, ns: Int) { @now_ns += ns }
+KernelClock is FineClock {
+  fn nanos(edit self) -> Int {
+    // If the clock stood still before the first call, there would be just one round.
+    if @work_ns == 0 { @early_reads += 1 }
+    @early_reads + @work_ns + @work_ns / @turn_ns * @wait_ns
+  }
+}
 
-// These are slow, so that a few passes over the angles fill a setting's time.
+fn KernelClock.work(edit self, ns: Int) { @work_ns += ns }
+
+// These are slow, so that a few rounds fill a setting's time.
 fn cost_ns(chosen: Setting) -> Int {
   match chosen {
     :cordic(iterations) => 2000 * iterations
@@ -19,7 +29,7 @@ fn cost_ns(chosen: Setting) -> Int {
 
 test "each row has the time of one call at its own setting" with FineClock = KernelClock {} {
   times = time_kernel([:cordic(16), :polynomial(:cubic), :cordic(2), :cordic(16)], (chosen, _) => {
-    FineClock.advance(cost_ns(chosen))
+    FineClock.work(cost_ns(chosen))
     SinCos { sin: 0, cos: 0 }
   })
 
@@ -32,7 +42,7 @@ test "each row has the time of one call at its own setting" with FineClock = Ker
 }
 
 test "a setting's rounds go through all the shuffled angles, again and again"
-    with FineClock = BusyClock { turn_ns: 1, wait_ns: 0 } {
+    with FineClock = KernelClock {} {
   var seen = List<Angle>()
   _ = time_kernel([:cordic(1)], (_, angle) => {
     FineClock.work(500)
@@ -56,21 +66,8 @@ test "a call's time is that of its fastest round" {
   expect best_picoseconds(case) == 2000
 }
 
-// The wall clock of a program that shares a processor: after each turn of work, it has to wait.
-shared type BusyClock { turn_ns: Int, wait_ns: Int, work_ns: Int = 0, early_reads: Int = 0 }
-
-BusyClock is FineClock {
-  fn nanos(edit self) -> Int {
-    // If the clock stood still before the first call, there would be just one round.
-    if @work_ns == 0 { @early_reads += 1 }
-    @early_reads + @work_ns + @work_ns / @turn_ns * @wait_ns
-  }
-}
-
-fn BusyClock.work(edit self, ns: Int) { @work_ns += ns }
-
 // The picoseconds that are reported for two settings, given the work that a call of each takes.
-fn time_two(take clock: BusyClock, first_ns: Int, second_ns: Int) -> List<Int> {
+fn time_two(take clock: KernelClock, first_ns: Int, second_ns: Int) -> List<Int> {
   with FineClock = take clock {
     times = time_kernel([:cordic(12), :cordic(13)], (chosen, _) => {
       FineClock.work(if chosen == :cordic(12) { first_ns } else { second_ns })
@@ -82,7 +79,8 @@ fn time_two(take clock: BusyClock, first_ns: Int, second_ns: Int) -> List<Int> {
 }
 
 test "waiting for a processor that three other programs share isn't counted" {
-  expect time_two(BusyClock { turn_ns: 3_000_000, wait_ns: 9_000_000 }, 36, 39) == [36_000, 39_000]
+  expect time_two(KernelClock { turn_ns: 3_000_000, wait_ns: 9_000_000 }, 36, 39)
+    == [36_000, 39_000]
 }
 
 // A call takes up to some three times as long as cordic16's does on a server, and a turn is as
@@ -97,6 +95,6 @@ test "however the processor is shared, a time is just the call's own work" (
   turn_ns: TurnNs,
   others: OtherPrograms,
 ) {
-  clock = BusyClock { turn_ns, wait_ns: others * turn_ns }
+  clock = KernelClock { turn_ns, wait_ns: others * turn_ns }
   expect time_two(clock, first_ns, second_ns) == [first_ns * 1000, second_ns * 1000]
 }
