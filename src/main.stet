@@ -35,6 +35,21 @@ fn main() -> u8 {
   // No test can see this, since every real setting passes.
   claim every check returned code { result == code }
 
+  // A command gets just the settings and the budget that were read, and decides the exit code.
+  claim after cli.read<Command> returned command {
+    if command is :check(named) {
+      any check(settings) returned code { is_asked_for(settings, named) and result == code }
+    }
+  }
+
+  claim after cli.read<Command> returned command {
+    if command is :time(named, options) {
+      any time(settings, max_error) returned code {
+        is_asked_for(settings, named) and max_error == options.budget and result == code
+      }
+    }
+  }
+
   command = cli.read<Command>("sine") catch e { return cli.report(e) }
   match command {
     :eval(chosen, angles) => evaluate(chosen, angles)
@@ -43,7 +58,18 @@ fn main() -> u8 {
   }
 }
 
+// Whether these are the settings that were named, or every setting if none was.
+spec fn is_asked_for(settings: [Setting], named: [Setting]) -> Bool {
+  if named.is_empty() {
+    every chosen: Setting { settings.has(chosen) }
+  } else {
+    settings == named
+  }
+}
+
 fn named_or_all(named: [Setting]) -> List<Setting> {
+  claim is_asked_for(result, named)
+
   if named.is_empty() { setting.all() } else { copy named }
 }
 
@@ -58,6 +84,13 @@ fn evaluate(chosen: Setting, angles: [Angle]) -> u8 {
 
 fn check(settings: [Setting]) -> u8 {
   claim (result == 0) == every chosen in settings { stays_within(chosen, stated_bound(chosen)) }
+
+  // Every real setting passes, so that alone would allow a `check` that measured nothing.
+  claim any report_checks(checks) returned code {
+    result == code
+      and checks.size == settings.size
+      and every at in 0..checks.size { checks[at] == accuracy.check(settings[at]) }
+  }
 
   report_checks(settings.map(accuracy.check))
 }

@@ -7,6 +7,8 @@ pub type Setting = cordic(cordic.Iterations) | polynomial(polynomial.Table)
 
 // Every setting, from the least accurate to the most within each kernel.
 pub fn all() -> List<Setting> {
+  claim every chosen: Setting { result.has(chosen) }
+
   List.filled_by(cordic.max_iterations, i => Setting.cordic(i + 1))
     + polynomial.Table.all.map(table => Setting.polynomial(table))
 }
