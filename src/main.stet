@@ -112,6 +112,17 @@ fn time(settings: [Setting], max_error: Budget?) -> u8 {
     max_error == limit and any speed.time returned times { budget.cheapest(times, limit) == pick }
   }
 
+  // It fails just when no setting meets the budget, and otherwise a budget gets a recommendation.
+  claim if max_error is some(limit) {
+    if (any chosen in settings { stated_bound(chosen) <= limit }) {
+      result == 0 and report.recommendation called
+    } else {
+      result == 1
+    }
+  }
+
+  claim if max_error is none { result == 0 }
+
   times = speed.time(settings)
   Console.print(report.times_table(times).trim_end())
 

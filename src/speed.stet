@@ -7,7 +7,14 @@ import ./setting { Setting }
 // The time of one call, which gives both a sine and a cosine.
 pub data Timed { setting: Setting, picoseconds: Int }
 
+// Whether there's a time for each of these settings, in the same order.
+spec fn has_row_for_each(times: [Timed], settings: [Setting]) -> Bool {
+  times.size == settings.size and every at in 0..times.size { times[at].setting == settings[at] }
+}
+
 pub fn time(settings: [Setting]) -> List<Timed> {
+  claim has_row_for_each(result, settings)
+
   time_kernel(settings, (chosen, angle) => {
     // A time can't show which kernel ran, so this is proved.
     claim result == chosen.sin_cos(angle)
@@ -26,6 +33,8 @@ const options = timing.Options { time_per_case: 100ms, rounds: 3200 }
 // Each angle is an input of its own, as it is in firmware. A loop over a batch could be vectorized,
 // and would look cheaper than it is.
 fn time_kernel(settings: [Setting], kernel: fn(Setting, Angle) -> SinCos) -> List<Timed> {
+  claim has_row_for_each(result, settings)
+
   parts = shuffled_angles().chunks(angles_per_round).map(part => timing.inputs(part))
   var round = 0
   report = timing.run(options, (edit bench) => {
