@@ -12,6 +12,7 @@ import ./speed
 
 // The kernels' rules are proved of `Setting.sin_cos`, so no command may go around it.
 claim never uses cordic.sin_cos except [Setting.sin_cos]
+claim never uses cordic.plain_sin_cos
 claim never uses polynomial.sin_cos except [Setting.sin_cos]
 
 // Computes Q1.15 sines and cosines of angles from 0 to 65535, which is just short of a turn.
