@@ -15,6 +15,7 @@
 4. The unrolled CORDIC gives me just what the plain iteration would, at every angle.
 5. I can call a kernel from an interrupt handler: it never allocates, frees, panics or hangs.
 6. The setting that I'm told to pick meets my error budget, and none that does was timed as faster.
+7. The kernels need no floating-point unit.
 
 ## Other rules
 - CORDIC takes at most 16 iterations, since those already reach the least possible bound.

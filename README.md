@@ -78,6 +78,7 @@ The proofs stop short of reading the command line and of printing.
   have met it, and that the table above lists those bounds.
 - That CORDIC's tables follow their formulas, and that the polynomials' coefficients are minimax
   ones rounded to Q16.
+- That the kernels use no floats, by a search of their source.
 - The timing. With a kernel that takes a known time on a fake clock, each row gets its own setting's
   time for one call. On the real clock, a script checks that `cordic16` is well behind the cheap
   settings, and that the pick agrees with the table. Nothing checks how accurate a real time is.
