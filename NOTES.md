@@ -25,3 +25,4 @@
 - Of equally fast settings that meet the budget, the first one listed is picked. Times are compared
   in picoseconds, before they're rounded for printing.
 - A budget of 0 is accepted, and no setting meets it.
+- A setting that's named twice gets two equal rows. If `--budget` is given twice, the last counts.

@@ -33,17 +33,19 @@ fastest setting whose bound is at most that.
 
     $ tmp/sine time poly3 poly5 cordic8 cordic14 --budget 4
     setting   bound  ns per call
-    poly3       148         5.68
-    poly5         3         6.94
-    cordic8     255        16.16
-    cordic14      4        27.95
-    cheapest within 4 ULP: poly5, at 6.94 ns per call
+    poly3       148         5.44
+    poly5         3         6.43
+    cordic8     255        14.30
+    cordic14      4        24.35
+    cheapest within 4 ULP: poly5, at 6.43 ns per call
 
-The times are those of the machine that runs the command. A chip with a slow multiplier, or none,
-may rank the settings differently, since CORDIC only shifts and adds.
+The times are the best that the machine running the command achieved, so they leave out waiting for
+other programs. A chip with a slow multiplier, or none, may rank the settings differently, since
+CORDIC only shifts and adds.
 
 If you name no settings, `check` and `time` cover them all. The exit code is 1 if a setting is over
-its bound or none meets the budget, and 2 for a wrong command line.
+its bound or none meets the budget, and 2 for a wrong command line. Otherwise it's 101 if the output
+couldn't be written, or 141 if its pipe was closed.
 
 ## What's proved
 For every angle and setting, of the one function by which the commands reach the kernels:
@@ -57,6 +59,8 @@ For every angle and setting, of the one function by which the commands reach the
   starting vector and their final rounding, so only the bounds and the tests cover those.
 - It never overflows, panics or loops forever. The compiler checks that it never allocates or frees.
 
+`check` and `time` each cover the settings that were named, or all of them if none was.
+
 Of `check`:
 - It finds each setting's worst errors against the reference, and the first angles that have them.
 - Its exit code is 0 just when every setting that it covers is within its bound.
@@ -67,7 +71,7 @@ Of `time`:
 - The table and the pick are made from the same times, and the pick from the budget that was read.
 - The pick's stated bound is within the budget, and so is its error at every angle. No setting with
   a stated bound within the budget was timed as faster, and a tie goes to the first one listed. One
-  is picked whenever any qualifies.
+  is picked whenever any qualifies, and the exit code is 1 just when none does.
 
 The proofs stop short of reading the command line and of printing.
 
@@ -80,7 +84,8 @@ The proofs stop short of reading the command line and of printing.
   ones rounded to Q16.
 - That the kernels use no floats, by a search of their source.
 - The timing. With a kernel that takes a known time on a fake clock, each row gets its own setting's
-  time for one call. On the real clock, a script checks that `cordic16` is well behind the cheap
-  settings, and that the pick agrees with the table. Nothing checks how accurate a real time is.
+  time for one call, even if up to 64 other programs take turns at the processor. On the real clock,
+  a script checks that `cordic16` is well behind the cheap settings, and that the pick agrees with
+  the table. No test checks how accurate a real time is.
 - The command line and the printed tables, including that times are in nanoseconds and what `check`
   says of a setting that's over its bound.

@@ -14,7 +14,7 @@ pub proof fn stated_bound_holds(chosen: Setting) {
 type Passed { settings: List<Setting> }
   claim every chosen in @settings { stays_within(chosen, stated_bound(chosen)) }
 
-// This takes a few seconds, which `stet prove` remarks on. Builds and tests don't compute it.
+// This takes a few seconds, which stet may remark on in a proof, a check or a build.
 const passed = check_every_setting()
 
 fn check_every_setting() -> Passed {
