@@ -1,4 +1,4 @@
-// Sine and cosine by a minimax polynomial, in 32-bit integers.
+// Sine and cosine by a polynomial, in 32-bit integers. It's a built-in minimax one, or the user's.
 import ./fixed { Angle, Offset, Q15, SinCos, quarter_turn }
 
 pub table Table | degree: Int {
@@ -50,3 +50,56 @@ inline fn sine(offset: Offset, table: Table) -> Q15 {
 
 // Multiplies in Q16.
 inline fn times(a: u32, b: u32) -> u32 { (a * b) >> 16 }
+
+// In Q16, with a magnitude under 2.
+pub type Coefficient = i32 where -(2 << 16) < it < 2 << 16
+
+// The coefficients of x, x^3, x^5, x^7 and x^9, or the first few of them.
+pub type Coefficients = List<Coefficient> where is_within_limits(it)
+
+pub const max_coefficients = 5
+
+// The limit on the magnitudes is what keeps every product within 32 bits.
+fn is_within_limits(coefficients: [Coefficient]) -> Bool {
+  1 <= coefficients.size <= max_coefficients
+    and coefficients[1..].sum(coefficient => Int(coefficient).abs()) < 1 << 16
+}
+
+// A built-in table's coefficients, with their signs.
+pub fn Table.coefficients(self) -> Coefficients {
+  match self {
+    :cubic => [i32(cubic[0]), -i32(cubic[1])]
+    :quintic => [i32(quintic[0]), -i32(quintic[1]), i32(quintic[2])]
+    :septic => [i32(septic[0]), -i32(septic[1]), i32(septic[2]), -i32(septic[3])]
+  }
+}
+
+// The same steps, for any mix of signs. The built-in tables don't use this, since finding the signs
+// as it runs would slow them by up to a third.
+pub fn custom_sin_cos(angle: Angle, coefficients: Coefficients) -> SinCos {
+  claim never allocates
+  claim never frees
+  claim never panics
+  claim terminates
+
+  offset = fixed.offset_in_quadrant(angle)
+  sin = custom_sine(offset, coefficients)
+  cos = custom_sine(quarter_turn - offset, coefficients)
+  fixed.rotate_to_quadrant(angle, SinCos { sin, cos })
+}
+
+inline fn custom_sine(offset: Offset, coefficients: Coefficients) -> Q15 {
+  x = u32(offset)
+  square = (x * x) >> 12
+  var sum: i32 = coefficients[coefficients.size - 1]
+  for i in reverse 0..coefficients.size - 1 {
+    sum = coefficients[i] + with_sign_of(sum, times(square, u32(sum.abs())))
+  }
+
+  fixed.saturate(with_sign_of(sum, (u32(sum.abs()) * x + (1 << 14)) >> 15))
+}
+
+// A product can need all 32 bits, so it's made of magnitudes, and gets its sign afterward.
+inline fn with_sign_of(sum: i32, magnitude: u32) -> i32 {
+  if sum < 0 { -i32(magnitude) } else { i32(magnitude) }
+}

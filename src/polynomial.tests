@@ -49,3 +49,48 @@ test "those coefficients are minimax" {
   peak_signs.dedup()
   expect peak_signs.size == coefficients.size + 1
 }
+
+test "a copy of a built-in table gives that table's results, at every angle" {
+  table = each(Table.all)
+  coefficients = table.coefficients()
+  for angle in 0..fixed.full_turn {
+    expect custom_sin_cos(u16(angle), coefficients) == sin_cos(u16(angle), table)
+  }
+}
+
+// The ticket's steps, in 64-bit integers, where no product comes near overflowing.
+fn model_sine(angle: Int, coefficients: [Coefficient]) -> Int {
+  if angle >= 32_768 { return -model_sine(angle - 32_768, coefficients) }
+  if angle > 16_384 { return model_sine(32_768 - angle, coefficients) }
+
+  square = angle * angle / 4096
+  var sum = 0
+  for _, coefficient in reverse coefficients { sum = coefficient + square * sum / 65_536 }
+  rounded = sum.mul_div(angle, 32_768, :half_up) else panic("it fits")
+  rounded.clamp(-32_767, 32_767)
+}
+
+fn expect_model(angle: Angle, coefficients: Coefficients) {
+  value = custom_sin_cos(angle, coefficients)
+  expect value.sin == model_sine(Int(angle), coefficients)
+  expect value.cos == model_sine(Int(angle) + 16_384, coefficients)
+}
+
+test "any table follows the ticket's steps" (angle: Angle, coefficients: Coefficients) {
+  expect_model(angle, coefficients)
+}
+
+const extreme_tables: List<Coefficients> = [
+  [0],
+  [131_071],
+  [131_071, 65_535],  // This makes the largest products.
+  [-131_071, -65_535],
+  [-131_071, 0, 0, 0, 65_535],
+  [131_071, 16_384, 16_384, 16_384, 16_383],
+  [-20_000, 30_000, -20_000, -5000, 10_535],  // The sums change sign along the way.
+]
+
+test "tables at the limits follow the ticket's steps, throughout a quadrant" {
+  coefficients = each(extreme_tables)
+  for angle in 0..=fixed.quarter_turn { expect_model(u16(angle), coefficients) }
+}
