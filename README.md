@@ -43,9 +43,52 @@ The times are the best that the machine running the command achieved, so they le
 other programs. A chip with a slow multiplier, or none, may rank the settings differently, since
 CORDIC only shifts and adds.
 
-If you name no settings, `check` and `time` cover them all. The exit code is 1 if a setting is over
-its bound or none meets the budget, and 2 for a wrong command line. Otherwise it's 101 if the output
-couldn't be written, or 141 if its pipe was closed.
+`constants` prints each setting's name and the integers that it computes with, for a port.
+
+    $ tmp/sine constants cordic3 poly7
+    cordic3 329408954 536870912 316933406 167458907
+    poly7 102943 -42329 5206 -284
+
+If you name no settings, `check`, `time` and `constants` cover them all. The exit code is 1 if a
+setting is over its bound or none meets the budget, and 2 for a wrong command line. Otherwise it's
+101 if the output couldn't be written, or 141 if its pipe was closed.
+
+## Porting a setting
+These steps and a line of `constants` give just what `eval` does. `a >> n` is a / 2ⁿ rounded down,
+even if a is negative, so -5 >> 1 is -3. To saturate is to clamp to the range -32767 to 32767.
+
+Both kernels split the angle into `quadrant = angle >> 14` and `offset = angle & 16383`. They work
+out `s` and `c`, the offset's sine and cosine, and then return these:
+
+| Quadrant | 0 | 1 | 2 | 3 |
+|-|-|-|-|-|
+| Sine | s | c | -s | -c |
+| Cosine | c | -s | -c | s |
+
+**CORDIC.** The first constant is the starting `length`, in 2²⁹ths. The other n are `step[0]` to
+`step[n - 1]`, in 2³²nds of a turn. Every value fits a signed 32-bit integer.
+
+    x = length, y = 0, remaining = offset * 65536
+    for i = 0, 1, ... n - 1:
+        dx = y >> i
+        dy = x >> i
+        if remaining >= 0:  x -= dx, y += dy, remaining -= step[i]
+        else:               x += dx, y -= dy, remaining += step[i]
+    s = saturate((y + 8192) >> 14)
+    c = saturate((x + 8192) >> 14)
+
+**Polynomial.** The n constants are `k[0]` to `k[n - 1]`, the coefficients of x, x³ and so on, in
+65,536ths. `s` is `sine(offset)` and `c` is `sine(16384 - offset)`, where `sine(a)` is:
+
+    square = (a * a) >> 12
+    sum = k[n - 1]
+    for i = n - 2, n - 3, ... 0:    (not at all if n is 1)
+        sum = k[i] + sign(sum) * ((square * abs(sum)) >> 16)
+    return saturate(sign(sum) * ((abs(sum) * a + 16384) >> 15))
+
+`sign(sum)` is -1 if the sum is negative, and otherwise 1. The two products with `abs(sum)` can
+overflow a signed 32-bit integer, so do them and their shifts in an unsigned one. Every other value
+fits a signed one.
 
 ## What's proved
 For every angle and setting, of the one function by which the commands reach the kernels:

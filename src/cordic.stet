@@ -22,6 +22,11 @@ const start_lengths: [i32; max_iterations] = [
   326_016_437, 326_016_437,
 ]
 
+// What a port needs: the starting length, and then each iteration's step.
+pub fn constants(iterations: Iterations) -> List<i32> {
+  [start_lengths[iterations - 1]] + step_angles[..iterations]
+}
+
 type Rotation { x: i32, y: i32, remaining: i32 }
 
 // The textbook loop, which says what `sin_cos` has to return.

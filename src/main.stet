@@ -22,6 +22,7 @@ type Command =
   | eval(setting: Setting, angles: Angles)      // print each angle with its sine and cosine
   | check(settings: List<Setting>)              // find the worst errors over all angles, in ULP
   | time(settings: List<Setting>, TimeOptions)  // time a call on this machine
+  | constants(settings: List<Setting>)          // print the integers that a port needs
 
 data TimeOptions {
   budget: Budget?,  // also name the fastest setting whose bound is at most this
@@ -56,6 +57,7 @@ fn main() -> u8 {
     :eval(chosen, angles) => evaluate(chosen, angles)
     :check(named) => check(named_or_all(named))
     :time(named, options) => time(named_or_all(named), options.budget)
+    :constants(named) => print_constants(named_or_all(named))
   }
 }
 
@@ -80,6 +82,11 @@ fn evaluate(chosen: Setting, angles: [Angle]) -> u8 {
     Console.print("{angle} {value.sin} {value.cos}")
   }
 
+  0
+}
+
+fn print_constants(settings: [Setting]) -> u8 {
+  for chosen in settings { Console.print(report.constants_line(chosen)) }
   0
 }
 

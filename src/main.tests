@@ -88,3 +88,18 @@ test "time names a setting that meets the budget, or says that none does" with s
     expect run_command("time --budget -1") == refusal("--budget: can't be negative")
   })
 }
+
+test "constants prints a line for each named setting, or for them all" with scenarios {
+  with_tool(() => {
+    stdout = """
+      poly7 102943 -42329 5206 -284
+      cordic1 379625062 536870912
+      cordic3 329408954 536870912 316933406 167458907
+      poly3 101454 -36212
+
+      """
+    expect run_command("constants poly7 cordic1 cordic3 poly3") == CommandResult { stdout }
+    expect run_command("constants").stdout.lines().map(line => "{line.cut(' ').0}")
+      == setting.all().map(chosen => "{chosen}")
+  })
+}

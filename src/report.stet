@@ -1,6 +1,7 @@
 // The tables that the commands print.
 import unicode
 import ./accuracy { Check, Measurement }
+import ./setting { Setting }
 import ./speed { Timed }
 
 pub fn checks_table(checks: [Check]) -> Text {
@@ -36,3 +37,7 @@ pub fn recommendation(pick: Timed, budget: Int) -> Text {
 }
 
 fn nanoseconds(timed: Timed) -> Text { (F64(timed.picoseconds) / 1000.0).to_fixed(2) }
+
+pub fn constants_line(chosen: Setting) -> Text {
+  "{chosen} " + chosen.constants().map(constant => "{constant}").join(" ")
+}

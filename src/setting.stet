@@ -31,6 +31,14 @@ pub fn Setting.sin_cos(self, angle: Angle) -> SinCos {
   }
 }
 
+// The integers that the setting computes with, in the order that README.md gives them.
+pub fn Setting.constants(self) -> List<i32> {
+  match self {
+    :cordic(iterations) => cordic.constants(iterations)
+    :polynomial(table) => table.coefficients()
+  }
+}
+
 // The sum wraps, as angles do.
 pub proof fn half_a_turn_negates(chosen: Setting, angle: Angle) {
   require chosen is :polynomial(_)
