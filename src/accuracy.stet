@@ -4,13 +4,15 @@ import math { tau }
 import ./fixed { Angle, SinCos }
 import ./setting { Setting }
 
-// Each bound is tight: some angle's error reaches it.
+// Each bound is tight: some angle's error reaches it. That of a user's table is measured at each
+// call, which takes a few milliseconds, so a command pays only for the bounds that it uses.
 pub fn stated_bound(chosen: Setting) -> Int {
   match chosen {
     :cordic(iterations) => cordic_bounds[iterations - 1]
     :polynomial(:cubic) => 148
     :polynomial(:quintic) => 3
     :polynomial(:septic) => 1
+    :custom(_, _) => measure(angle => chosen.sin_cos(angle)).worst_error()
   }
 }
 
@@ -50,6 +52,8 @@ spec fn Measurement.describes(self, end: Int, kernel: fn(Angle) -> SinCos) -> Bo
     and @cos.describes(end, angle => (kernel(angle).cos - true_cos(angle)).abs())
 }
 
+fn Measurement.worst_error(self) -> Int { max(@sin.error, @cos.error) }
+
 fn Measurement.is_within(self, bound: Int) -> Bool { @sin.error <= bound and @cos.error <= bound }
 
 pub data Check { setting: Setting, measurement: Measurement }
@@ -57,12 +61,18 @@ pub data Check { setting: Setting, measurement: Measurement }
 pub fn check(chosen: Setting) -> Check {
   claim result.setting == chosen
   claim result.measurement.describes(65_536, angle => chosen.sin_cos(angle))
+  claim result.bound() == stated_bound(chosen)
   claim result.has_passed() == stays_within(chosen, stated_bound(chosen))
 
   Check { setting: chosen, measurement: measure(angle => chosen.sin_cos(angle)) }
 }
 
-pub fn Check.has_passed(self) -> Bool { @measurement.is_within(stated_bound(@setting)) }
+// The setting's stated bound, without measuring a user's table again.
+pub fn Check.bound(self) -> Int {
+  if @setting is :custom(_, _) { @measurement.worst_error() } else { stated_bound(@setting) }
+}
+
+pub fn Check.has_passed(self) -> Bool { @measurement.is_within(@bound()) }
 
 // Compares a kernel with the double-precision reference at every angle.
 fn measure(kernel: fn(Angle) -> SinCos) -> Measurement {

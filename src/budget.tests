@@ -26,3 +26,10 @@ test "times that print alike are still told apart" {
 }
 
 expect cheapest([], 100) is none
+
+test "a user's table is picked just when its measured error is within the budget" {
+  table = Timed { setting: :custom("taylor5", [102_944, -42_334, 5223]), picoseconds: 100 }
+  slower = Timed { setting: :cordic(16), picoseconds: 900 }
+  expect cheapest([slower, table], 104) == table
+  expect cheapest([slower, table], 103) == slower
+}

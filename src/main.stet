@@ -14,6 +14,7 @@ import ./speed
 claim never uses cordic.sin_cos except [Setting.sin_cos]
 claim never uses cordic.plain_sin_cos
 claim never uses polynomial.sin_cos except [Setting.sin_cos]
+claim never uses polynomial.custom_sin_cos except [Setting.sin_cos]
 
 // Computes Q1.15 sines and cosines of angles from 0 to 65535, which is just short of a turn.
 // A setting is cordic1 to cordic16, for that many iterations, or poly3, poly5 or poly7, for the
@@ -64,7 +65,7 @@ fn main() -> u8 {
 // Whether these are the settings that were named, or every setting if none was.
 spec fn is_asked_for(settings: [Setting], named: [Setting]) -> Bool {
   if named.is_empty() {
-    every chosen: Setting { settings.has(chosen) }
+    every chosen: Setting { settings.has(chosen) == (chosen is not :custom(_, _)) }
   } else {
     settings == named
   }
@@ -73,7 +74,7 @@ spec fn is_asked_for(settings: [Setting], named: [Setting]) -> Bool {
 fn named_or_all(named: [Setting]) -> List<Setting> {
   claim is_asked_for(result, named)
 
-  if named.is_empty() { setting.all() } else { copy named }
+  if named.is_empty() { setting.built_in() } else { copy named }
 }
 
 fn evaluate(chosen: Setting, angles: [Angle]) -> u8 {

@@ -100,6 +100,6 @@ test "constants prints a line for each named setting, or for them all" with scen
       """
     expect run_command("constants poly7 cordic1 cordic3 poly3") == CommandResult { stdout }
     expect run_command("constants").stdout.lines().map(line => "{line.cut(' ').0}")
-      == setting.all().map(chosen => "{chosen}")
+      == setting.built_in().map(chosen => "{chosen}")
   })
 }

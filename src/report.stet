@@ -14,7 +14,7 @@ fn check_row(check: Check) -> List<Text> {
   Measurement { sin, cos } = check.measurement
   [
     "{check.setting}",
-    "{accuracy.stated_bound(check.setting)}",
+    "{check.bound()}",
     "{sin.error}",
     "{sin.angle}",
     "{cos.error}",

@@ -1,13 +1,16 @@
 // A choice of kernel and accuracy, and its name on the command line.
 import ./cordic
 import ./fixed { Angle, SinCos }
-import ./polynomial
+import ./polynomial { Coefficients }
 
-pub type Setting = cordic(cordic.Iterations) | polynomial(polynomial.Table)
+pub type Setting =
+  | cordic(cordic.Iterations)
+  | polynomial(polynomial.Table)
+  | custom(name: Text, coefficients: Coefficients)  // A table of the user's.
 
-// Every setting, from the least accurate to the most within each kernel.
-pub fn all() -> List<Setting> {
-  claim every chosen: Setting { result.has(chosen) }
+// From the least accurate to the most within each kernel.
+pub fn built_in() -> List<Setting> {
+  claim every chosen: Setting { result.has(chosen) == (chosen is not :custom(_, _)) }
 
   List.filled_by(cordic.max_iterations, i => Setting.cordic(i + 1))
     + polynomial.Table.all.map(table => Setting.polynomial(table))
@@ -17,6 +20,9 @@ pub fn all() -> List<Setting> {
 pub fn Setting.sin_cos(self, angle: Angle) -> SinCos {
   claim if self is :cordic(iterations) { result == cordic.plain_sin_cos(angle, iterations) }
   claim if self is :polynomial(table) { result == polynomial.sin_cos(angle, table) }
+  claim if self is :custom(_, coefficients) {
+    result == polynomial.custom_sin_cos(angle, coefficients)
+  }
 
   // The result's type implies this. It's here so that the type can't be widened unnoticed.
   claim -32_767 <= result.sin <= 32_767 and -32_767 <= result.cos <= 32_767
@@ -28,6 +34,7 @@ pub fn Setting.sin_cos(self, angle: Angle) -> SinCos {
   match self {
     :cordic(iterations) => cordic.sin_cos(angle, iterations)
     :polynomial(table) => polynomial.sin_cos(angle, table)
+    :custom(_, coefficients) => polynomial.custom_sin_cos(angle, coefficients)
   }
 }
 
@@ -36,12 +43,13 @@ pub fn Setting.constants(self) -> List<i32> {
   match self {
     :cordic(iterations) => cordic.constants(iterations)
     :polynomial(table) => table.coefficients()
+    :custom(_, coefficients) => coefficients
   }
 }
 
 // The sum wraps, as angles do.
 pub proof fn half_a_turn_negates(chosen: Setting, angle: Angle) {
-  require chosen is :polynomial(_)
+  require chosen is :polynomial(_) | :custom(_, _)
 
   claim chosen.sin_cos(angle +% 32_768).sin == -chosen.sin_cos(angle).sin
   claim chosen.sin_cos(angle +% 32_768).cos == -chosen.sin_cos(angle).cos
@@ -52,6 +60,7 @@ Setting is Shown {
     match self {
       :cordic(iterations) => "cordic{iterations}"
       :polynomial(table) => "poly{table.degree}"
+      :custom(name, _) => name
     }
   }
 }
@@ -59,5 +68,5 @@ Setting is Shown {
 pub Setting is FromText {
   misfit = "has to be one of cordic1 to cordic16, poly3, poly5 and poly7"
 
-  fn read(name: Str) -> Setting? { all().first_where(setting => "{setting}" == name) }
+  fn read(name: Str) -> Setting? { built_in().first_where(setting => "{setting}" == name) }
 }

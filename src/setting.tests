@@ -13,8 +13,10 @@ test named {
   ""         => none
 }
 
-test "every setting is listed, and reads back from its name" (setting: Setting) {
-  expect all().count(listed => listed == setting) == 1
+type BuiltIn = Setting where it is not :custom(_, _)
+
+test "every built-in setting is listed, and reads back from its name" (setting: BuiltIn) {
+  expect built_in().count(listed => listed == setting) == 1
   expect Setting.read("{setting}") == setting
 }
 

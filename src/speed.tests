@@ -24,6 +24,7 @@ fn cost_ns(chosen: Setting) -> Int {
   match chosen {
     :cordic(iterations) => 2000 * iterations
     :polynomial(table) => 1001 * table.degree
+    :custom(_, coefficients) => 3000 * coefficients.size
   }
 }
 
@@ -39,6 +40,16 @@ test "each row has the time of one call at its own setting" with FineClock = Ker
     Timed { setting: :cordic(2), picoseconds: 4_000_000 },
     Timed { setting: :cordic(16), picoseconds: 32_000_000 },
   ]
+}
+
+test "each of a user's tables has its own time" with FineClock = KernelClock {} {
+  settings: List<Setting> = [:custom("mine", [1]), :polynomial(:cubic), :custom("Mine", [1, 2])]
+  times = time_kernel(settings, (chosen, _) => {
+    FineClock.work(cost_ns(chosen))
+    SinCos { sin: 0, cos: 0 }
+  })
+
+  expect times.map(timed => timed.picoseconds) == [3_000_000, 3_003_000, 6_000_000]
 }
 
 test "a setting's rounds go through all the shuffled angles, again and again"
