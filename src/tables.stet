@@ -1,0 +1,76 @@
+// The user's coefficient tables, as a tables file gives them.
+import io
+import ./coefficient
+import ./polynomial { Coefficients }
+import ./setting { Setting }
+
+// They're in the file's order.
+pub type Tables { by_name: Map<Text, Coefficients> }
+
+pub table Problem | message: Literal {
+  not_utf8        | "it isn't ASCII or UTF-8 text"
+  bad_name        | "a name has to be an ASCII letter, and then any such letters, digits, - or _"
+  built_in_name   | "that's the name of a built-in setting"
+  repeated_name   | "an earlier table has that name"
+  bad_count       | "a table needs one to five coefficients"
+  too_large
+    | "the magnitudes after the first coefficient have to add up to less than 1, after rounding"
+}
+
+pub data BadLine { number: Int, message: Literal }
+
+pub BadLine is Shown {
+  fn text(self) -> LogLine { "line {@number}: {@message}" }
+}
+
+pub fn Tables.new() -> Tables { Tables { by_name: Map() } }
+
+// Fails at the first line that's wrong.
+pub fn load(path: Path) -> Tables {
+  var tables = Tables.new(), number = 0
+  io.reader(path).each_line(line => {
+    number += 1
+    tables.add(line) catch e {
+      fail BadLine {
+        number,
+        message: match e {
+          Problem(problem) => problem.message
+          coefficient.Problem(problem) => problem.message
+        },
+      }
+    }
+  })
+
+  tables
+}
+
+// The built-in settings, and then the tables.
+pub fn Tables.settings(self) -> List<Setting> {
+  setting.built_in() + @by_name.map((name, coefficients) => Setting.custom(name, coefficients))
+}
+
+pub fn Tables.setting_named(self, name: Str) -> Setting? {
+  if @by_name.get(name) is some(coefficients) { return :custom(name, coefficients) }
+  Setting.read(name)
+}
+
+const separators = ascii_set(" \t")
+
+// The comment is cut off first, so that its encoding doesn't matter.
+fn Tables.add(edit self, line: [u8]) {
+  text = line.cut('#').0.utf8() else fail Problem.not_utf8
+  words = text.split_in(separators).filter(word => not word.is_empty())
+  name = words.first() else return
+  if not is_name(name) { fail Problem.bad_name }
+  if Setting.read(name) is not none { fail Problem.built_in_name }
+  if @by_name.has(name) { fail Problem.repeated_name }
+
+  numbers = words[1..]
+  if not (1 <= numbers.size <= polynomial.max_coefficients) { fail Problem.bad_count }
+  @by_name[name] = Coefficients.of(numbers.map(coefficient.read)) else fail Problem.too_large
+}
+
+fn is_name(word: Str) -> Bool {
+  word.get(0) is some('a'..='z' | 'A'..='Z')
+    and word.bytes.all(c => c is 'a'..='z' | 'A'..='Z' | '0'..='9' | '-' | '_')
+}
