@@ -9,6 +9,7 @@ import ./polynomial
 import ./report
 import ./setting { Setting }
 import ./speed
+import ./tables { Tables }
 
 // The kernels' rules are proved of `Setting.sin_cos`, so no command may go around it.
 claim never uses cordic.sin_cos except [Setting.sin_cos]
@@ -18,12 +19,18 @@ claim never uses polynomial.custom_sin_cos except [Setting.sin_cos]
 
 // Computes Q1.15 sines and cosines of angles from 0 to 65535, which is just short of a turn.
 // A setting is cordic1 to cordic16, for that many iterations, or poly3, poly5 or poly7, for the
-// minimax polynomial of that degree. With no SETTINGS, a command covers them all.
+// minimax polynomial of that degree, or the name of a table in the --tables file. With no SETTINGS,
+// a command covers them all.
+data Options {
+  tables: cli.File?,  // lines of a name and the coefficients of x, x^3 and so on, up to x^9
+  command: Command,
+}
+
 type Command =
-  | eval(setting: Setting, angles: Angles)      // print each angle with its sine and cosine
-  | check(settings: List<Setting>)              // find the worst errors over all angles, in ULP
-  | time(settings: List<Setting>, TimeOptions)  // time a call on this machine
-  | constants(settings: List<Setting>)          // print the integers that a port needs
+  | eval(setting: Text, angles: Angles)      // print each angle with its sine and cosine
+  | check(settings: List<Text>)              // find the worst errors over all angles, in ULP
+  | time(settings: List<Text>, TimeOptions)  // time a call on this machine
+  | constants(settings: List<Text>)          // print the integers that a port needs
 
 data TimeOptions {
   budget: Budget?,  // also name the fastest setting whose bound is at most this
@@ -31,6 +38,7 @@ data TimeOptions {
 
 type Angles = List<Angle> where it.size > 0
 
+Options is cli.Cli { tables as "--tables FILE", command as "COMMAND" }
 Command is cli.Cli
 TimeOptions is cli.Cli { budget as "--budget ULP" }
 
@@ -38,43 +46,76 @@ fn main() -> u8 {
   // No test can see this, since every real setting passes.
   claim every check returned code { result == code }
 
+  // The command that was read gets the tables that were loaded, and decides the exit code.
+  claim after cli.read<Options> returned _ { load_tables called }
+  claim after load_tables returned loaded {
+    any run(_, known) returned code { identical(known, loaded) and result == code }
+  }
+
+  claim before run(command, _) {
+    any cli.read<Options> returned options { command == options.command }
+  }
+
+  options = cli.read<Options>("sine") catch e { return cli.report(e) }
+  known = load_tables(options.tables?.path()) catch e { return io.report(2, "sine: {e}") }
+  run(options.command, known)
+}
+
+fn load_tables(file: Path?) -> Tables {
+  if file is some(path) { tables.load(path) } else { Tables.new() }
+}
+
+fn run(command: Command, known: Tables) -> u8 {
   // A command gets just the settings and the budget that were read, and decides the exit code.
-  claim after cli.read<Command> returned command {
-    if command is :check(named) {
-      any check(settings) returned code { is_asked_for(settings, named) and result == code }
+  claim if command is :check(names) and named_or_all(names, known) is some(asked) {
+    any check(settings) returned code { settings == asked and result == code }
+  }
+
+  claim if command is :time(names, options) and named_or_all(names, known) is some(asked) {
+    any time(settings, max_error) returned code {
+      settings == asked and max_error == options.budget and result == code
     }
   }
 
-  claim after cli.read<Command> returned command {
-    if command is :time(named, options) {
-      any time(settings, max_error) returned code {
-        is_asked_for(settings, named) and max_error == options.budget and result == code
-      }
-    }
-  }
-
-  command = cli.read<Command>("sine") catch e { return cli.report(e) }
   match command {
-    :eval(chosen, angles) => evaluate(chosen, angles)
-    :check(named) => check(named_or_all(named))
-    :time(named, options) => time(named_or_all(named), options.budget)
-    :constants(named) => print_constants(named_or_all(named))
+    :eval(name, angles) => {
+      chosen = known.setting_named(name) else return refuse_name("SETTING", known)
+      evaluate(chosen, angles)
+    }
+    :check(names) => {
+      settings = named_or_all(names, known) else return refuse_name("SETTINGS", known)
+      check(settings)
+    }
+    :time(names, options) => {
+      settings = named_or_all(names, known) else return refuse_name("SETTINGS", known)
+      time(settings, options.budget)
+    }
+    :constants(names) => {
+      settings = named_or_all(names, known) else return refuse_name("SETTINGS", known)
+      print_constants(settings)
+    }
   }
 }
 
-// Whether these are the settings that were named, or every setting if none was.
-spec fn is_asked_for(settings: [Setting], named: [Setting]) -> Bool {
-  if named.is_empty() {
-    every chosen: Setting { settings.has(chosen) == (chosen is not :custom(_, _)) }
-  } else {
-    settings == named
+// The settings that were named, or every setting if none was. It's none if a name isn't known.
+fn named_or_all(names: [Text], known: Tables) -> List<Setting>? {
+  claim if names.is_empty() { result == some(known.settings()) }
+  claim (result is none) == any name in names { known.setting_named(name) is none }
+  claim if result is some(settings) and not names.is_empty() {
+    settings.size == names.size
+      and every at in 0..names.size { known.setting_named(names[at]) == some(settings[at]) }
   }
+
+  if names.is_empty() { return known.settings() }
+  var settings = List<Setting>()
+  for name in names { settings.push(try known.setting_named(name)) }
+  settings
 }
 
-fn named_or_all(named: [Setting]) -> List<Setting> {
-  claim is_asked_for(result, named)
-
-  if named.is_empty() { setting.built_in() } else { copy named }
+fn refuse_name(operand: Literal, known: Tables) -> u8 {
+  built_in: LogLine = "{operand} has to be one of cordic1 to cordic16, poly3, poly5 and poly7"
+  message: LogLine = if known.is_empty() { built_in } else { "{built_in}, or a table's name" }
+  cli.report(cli.invalid("sine", message))
 }
 
 fn evaluate(chosen: Setting, angles: [Angle]) -> u8 {

@@ -1,5 +1,5 @@
 // These tests run the real main on a simulated machine.
-import server/scenarios { CommandResult, run_command }
+import server/scenarios { CommandResult, run_command, write_file }
 import ./accuracy { Measurement, Worst }
 
 fn with_tool(scene: fn()) { scenarios.run(main, autostart: false, scene) }
@@ -101,5 +101,193 @@ test "constants prints a line for each named setting, or for them all" with scen
     expect run_command("constants poly7 cordic1 cordic3 poly3") == CommandResult { stdout }
     expect run_command("constants").stdout.lines().map(line => "{line.cut(' ').0}")
       == setting.built_in().map(chosen => "{chosen}")
+  })
+}
+
+// Runs a command with these tables.
+fn run_with(contents: Str, command: Str) -> CommandResult {
+  write_file("tables.txt", contents)
+  run_command("{command} --tables tables.txt")
+}
+
+const textbook = """
+  # From the textbooks.
+  taylor5 1.5707963 -0.6459641 0.0796926
+  taylor9 1.5707963 -0.6459641 0.0796926 -4.6818e-3 1.6044e-4
+
+  flat-top\t1.5\t-0.5  # reaches full scale
+
+  """
+
+test "check measures a table's bound" with scenarios {
+  with_tool(() => {
+    stdout = """
+      setting   bound  sin error     at  cos error    at  result
+      taylor5     104        104  15545        104   834  ok
+      poly5         3          3   2717          3   792  ok
+      flat-top    656        656   7036        656  8900  ok
+      taylor9       2          2  15719          2   619  ok
+
+      """
+    expect run_with(textbook, "check taylor5 poly5 flat-top taylor9") == CommandResult { stdout }
+  })
+}
+
+test "eval takes a table's name" with scenarios {
+  with_tool(() => {
+    stdout = """
+      0 0 32767
+      1 3 32767
+      5461 16383 28388
+      15500 32752 2774
+      16384 32767 0
+      32769 -3 -32767
+      38229 -16383 -28388
+      49152 -32767 0
+      65535 -3 32767
+
+      """
+    expect run_with(textbook, "eval taylor5 0 1 5461 15500 16384 32769 38229 49152 65535")
+      == CommandResult { stdout }
+  })
+}
+
+test "with no settings named, check covers the built-in ones and then the file's" with scenarios {
+  with_tool(() => {
+    contents = "copy5 102912/65536 -21041/32768 4709/65536\r\nLine 1\r\n"
+    stdout = """
+      setting   bound  sin error     at  cos error     at  result
+      cordic1   23170      23170      0      23170  16384  ok
+      cordic2   12808      12808  24576      12808   8192  ok
+      cordic3    7846       7846   3355       7846  13029  ok
+      cordic4    4070       4070    800       4070  15584  ok
+      cordic5    2025       2025    800       2025  15584  ok
+      cordic6    1022       1022    154       1022  16229  ok
+      cordic7     511        511    155        511  16229  ok
+      cordic8     255        255    155        255  15426  ok
+      cordic9     128        128    562        128  15426  ok
+      cordic10     64         64    114         64  15426  ok
+      cordic11     32         32     12         32  14591  ok
+      cordic12     16         16      2         16  13574  ok
+      cordic13      8          8      2          8  11353  ok
+      cordic14      4          4      2          4   9394  ok
+      cordic15      2          2      2          2   5810  ok
+      cordic16      1          1      0          1      0  ok
+      poly3       148        148   4916        148   3014  ok
+      poly5         3          3   2717          3    792  ok
+      poly7         1          1    394          1      0  ok
+      copy5         3          3   2717          3    792  ok
+      Line       6898       6898   9114       6898   7126  ok
+
+      """
+    expect run_with(contents, "check") == CommandResult { stdout }
+  })
+}
+
+test "constants prints a table's rounded coefficients" with scenarios {
+  with_tool(() => {
+    contents = "ties 3/131072 -3/131072 +0.00000762939453125 -7.6e-6 0\nmine 1.5707963 -21167/32768 7.96926E-2\n"
+    stdout = """
+      cordic1 379625062 536870912
+      cordic3 329408954 536870912 316933406 167458907
+      poly7 102943 -42329 5206 -284
+      mine 102944 -42334 5223
+      ties 2 -2 1 0 0
+
+      """
+    expect run_with(contents, "constants cordic1 cordic3 poly7 mine ties")
+      == CommandResult { stdout }
+  })
+}
+
+test "a table at the limits saturates, and doesn't wrap" with scenarios {
+  with_tool(() => {
+    contents = "low -131071/65536 -0.5 -32767/65536\n"
+    stdout = """
+      0 0 -32767
+      1 -4 -32767
+      3 -12 -32767
+      1001 -4008 -32767
+      4097 -16660 -32767
+      7000 -29511 -32767
+      16383 -32767 -4
+      16384 -32767 0
+      33769 4008 32767
+      49152 32767 0
+
+      """
+    expect run_with(contents, "eval low 0 1 3 1001 4097 7000 16383 16384 33769 49152")
+      == CommandResult { stdout }
+  })
+}
+
+test "a table can have any mix of signs" with scenarios {
+  with_tool(() => {
+    contents = "mixed -0.5 0.7 -0.1 0.15\n"
+    stdout = """
+      0 0 8192
+      1 -1 8187
+      2 -2 8183
+      4097 -3741 -2735
+      9001 -5288 -5327
+      12345 -2651 -3698
+      16384 8192 0
+      32769 1 -8187
+      45113 2651 3698
+
+      """
+    expect run_with(contents, "eval mixed 0 1 2 4097 9001 12345 16384 32769 45113")
+      == CommandResult { stdout }
+  })
+}
+
+test "every command refuses a bad line, even if its table isn't used" with scenarios {
+  with_tool(() => {
+    contents = "good 1.5 -0.5\n# The next one rounds to 0.5 and 0.5.\nwide 1.5 -0.5 0.499995\n"
+    stderr = "sine: line 3: {tables.Problem.too_large.message}\n"
+    for command in ["eval good 0", "eval wide 0", "check poly3", "time good", "constants"] {
+      expect run_with(contents, command) == CommandResult { exit_code: 2, stderr }
+    }
+
+    expect run_with("mine 1.5 -0.5\npoly5 1.57 -0.64 0.07\n", "check") == CommandResult {
+      exit_code: 2,
+      stderr: "sine: line 2: that's the name of a built-in setting\n",
+    }
+  })
+}
+
+test "an unreadable tables file is refused" with scenarios {
+  with_tool(() => {
+    expect run_command("eval poly7 0 --tables absent.txt")
+      == CommandResult { exit_code: 2, stderr: "sine: \"absent.txt\": no such file or folder\n" }
+  })
+}
+
+test "an unknown name is refused before anything is printed" with scenarios {
+  with_tool(() => {
+    choices = "has to be one of cordic1 to cordic16, poly3, poly5 and poly7"
+    expect run_with("mine 1", "eval Mine 0") == refusal("SETTING {choices}, or a table's name")
+    for command in ["check", "time", "constants"] {
+      expect run_command("{command} poly3 mine") == refusal("SETTINGS {choices}")
+      expect run_with("mine 1", "{command} mine Mine")
+        == refusal("SETTINGS {choices}, or a table's name")
+    }
+  })
+}
+
+test "time shows a table's measured bound, and holds it to the budget" with scenarios {
+  with_tool(() => {
+    times = """
+      setting   bound  ns per call
+      flat-top    656         0.00
+      taylor5     104         0.00
+
+      """
+    expect run_with(textbook, "time flat-top taylor5 --budget 104")
+      == CommandResult { stdout: times + "cheapest within 104 ULP: taylor5, at 0.00 ns per call\n" }
+
+    stderr = "sine: none of these settings stays within 103 ULP\n"
+    expect run_with(textbook, "time flat-top taylor5 --budget 103")
+      == CommandResult { exit_code: 1, stdout: times, stderr }
   })
 }

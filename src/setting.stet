@@ -65,8 +65,6 @@ Setting is Shown {
   }
 }
 
-pub Setting is FromText {
-  misfit = "has to be one of cordic1 to cordic16, poly3, poly5 and poly7"
-
-  fn read(name: Str) -> Setting? { built_in().first_where(setting => "{setting}" == name) }
+pub fn built_in_named(name: Str) -> Setting? {
+  built_in().first_where(chosen => "{chosen}" == name)
 }

@@ -1,4 +1,4 @@
-fn named(name: Str) -> Setting? { Setting.read(name) }
+fn named(name: Str) -> Setting? { built_in_named(name) }
 
 test named {
   "cordic1"  => :cordic(1)
@@ -17,7 +17,7 @@ type BuiltIn = Setting where it is not :custom(_, _)
 
 test "every built-in setting is listed, and reads back from its name" (setting: BuiltIn) {
   expect built_in().count(listed => listed == setting) == 1
-  expect Setting.read("{setting}") == setting
+  expect built_in_named("{setting}") == setting
 }
 
 const fixed_source: Str = embed "fixed.stet"

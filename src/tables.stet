@@ -44,6 +44,8 @@ pub fn load(path: Path) -> Tables {
   tables
 }
 
+pub fn Tables.is_empty(self) -> Bool { @by_name.is_empty() }
+
 // The built-in settings, and then the tables.
 pub fn Tables.settings(self) -> List<Setting> {
   setting.built_in() + @by_name.map((name, coefficients) => Setting.custom(name, coefficients))
@@ -51,7 +53,7 @@ pub fn Tables.settings(self) -> List<Setting> {
 
 pub fn Tables.setting_named(self, name: Str) -> Setting? {
   if @by_name.get(name) is some(coefficients) { return :custom(name, coefficients) }
-  Setting.read(name)
+  setting.built_in_named(name)
 }
 
 const separators = ascii_set(" \t")
@@ -62,7 +64,7 @@ fn Tables.add(edit self, line: [u8]) {
   words = text.split_in(separators).filter(word => not word.is_empty())
   name = words.first() else return
   if not is_name(name) { fail Problem.bad_name }
-  if Setting.read(name) is not none { fail Problem.built_in_name }
+  if setting.built_in_named(name) is not none { fail Problem.built_in_name }
   if @by_name.has(name) { fail Problem.repeated_name }
 
   numbers = words[1..]
