@@ -60,9 +60,13 @@ pub type Coefficients = List<Coefficient> where is_within_limits(it)
 pub const max_coefficients = 5
 
 // The limit on the magnitudes is what keeps every product within 32 bits.
-fn is_within_limits(coefficients: [Coefficient]) -> Bool {
-  1 <= coefficients.size <= max_coefficients
-    and coefficients[1..].sum(coefficient => Int(coefficient).abs()) < 1 << 16
+fn is_within_limits(k: [Coefficient]) -> Bool {
+  1 <= k.size <= max_coefficients
+    and magnitude_at(k, 1) + magnitude_at(k, 2) + magnitude_at(k, 3) + magnitude_at(k, 4) < 1 << 16
+}
+
+fn magnitude_at(k: [Coefficient], at: Size) -> u32 {
+  if at < k.size { k[at].abs() } else { 0 }
 }
 
 // A built-in table's coefficients, with their signs.
@@ -75,7 +79,7 @@ pub fn Table.coefficients(self) -> Coefficients {
 }
 
 // The same steps, for any mix of signs. The built-in tables don't use this, since finding the signs
-// as it runs would slow them by up to a third.
+// as it runs would slow them.
 pub fn custom_sin_cos(angle: Angle, coefficients: Coefficients) -> SinCos {
   claim never allocates
   claim never frees
@@ -88,18 +92,33 @@ pub fn custom_sin_cos(angle: Angle, coefficients: Coefficients) -> SinCos {
   fixed.rotate_to_quadrant(angle, SinCos { sin, cos })
 }
 
-inline fn custom_sine(offset: Offset, coefficients: Coefficients) -> Q15 {
+// It's unrolled, as the built-in tables are, so that a table's time is closer to theirs.
+inline fn custom_sine(offset: Offset, k: Coefficients) -> Q15 {
   x = u32(offset)
   square = (x * x) >> 12
-  var sum: i32 = coefficients[coefficients.size - 1]
-  for i in reverse 0..coefficients.size - 1 {
-    sum = coefficients[i] + with_sign_of(sum, times(square, u32(sum.abs())))
+  sum = match k.size {
+    1 => k[0]
+    2 => step(k[0], square, k[1])
+    3 => step(k[0], square, step(k[1], square, k[2]))
+    4 => step(k[0], square, step(k[1], square, step(k[2], square, k[3])))
+    else => step(k[0], square, step(k[1], square, step(k[2], square, step(k[3], square, k[4]))))
   }
 
-  fixed.saturate(with_sign_of(sum, (u32(sum.abs()) * x + (1 << 14)) >> 15))
+  fixed.saturate(if sum < 0 { -scaled(u32(-sum), x) } else { scaled(u32(sum), x) })
 }
 
-// A product can need all 32 bits, so it's made of magnitudes, and gets its sign afterward.
-inline fn with_sign_of(sum: i32, magnitude: u32) -> i32 {
-  if sum < 0 { -i32(magnitude) } else { i32(magnitude) }
+// One step of Horner's rule. A product can need all 32 bits, so it's made of magnitudes. The square
+// is at most 1, so the sum grows by at most the coefficient.
+inline fn step(coefficient: Coefficient, square: u32, sum: i32) -> i32 {
+  proved require square <= 1 << 16, sum.abs() < 1 << 16
+  claim result.abs() <= coefficient.abs() + sum.abs()
+
+  if sum < 0 {
+    coefficient - i32(times(square, u32(-sum)))
+  } else {
+    coefficient + i32(times(square, u32(sum)))
+  }
 }
+
+// Multiplies a sum by x, and rounds from Q30.
+inline fn scaled(sum: u32, x: u32) -> i32 { i32((sum * x + (1 << 14)) >> 15) }

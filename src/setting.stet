@@ -32,8 +32,8 @@ pub fn Setting.sin_cos(self, angle: Angle) -> SinCos {
   claim terminates
 
   match self {
-    :cordic(iterations) => cordic.sin_cos(angle, iterations)
     :polynomial(table) => polynomial.sin_cos(angle, table)
+    :cordic(iterations) => cordic.sin_cos(angle, iterations)
     :custom(_, coefficients) => polynomial.custom_sin_cos(angle, coefficients)
   }
 }
