@@ -2,12 +2,13 @@
 # Ports both kernels to awk, from README.md's steps and the output of `constants`, and compares the
 # port with the built program, $PROGRAM, at every angle of every setting.
 set -eu
+tables="$(dirname "$0")/tables.txt"
 
-"$PROGRAM" constants > constants
-test "$(wc -l < constants)" -eq 19
+"$PROGRAM" constants --tables "$tables" > constants
+test "$(wc -l < constants)" -eq 25
 
 while read -r setting integers; do
-  seq 0 65535 | xargs "$PROGRAM" eval "$setting" > values
+  seq 0 65535 | xargs "$PROGRAM" eval --tables "$tables" "$setting" > values
   awk -v setting="$setting" -v integers="$integers" '
     function abs(a) { return a < 0 ? -a : a }
     function sign(a) { return a < 0 ? -1 : 1 }

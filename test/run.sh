@@ -2,13 +2,14 @@
 # Runs every angle through the built program, $PROGRAM, at every setting. It works out the worst
 # errors again with awk's sine and cosine, and compares them with what `check` reports.
 set -eu
+tables="$(dirname "$0")/tables.txt"
 
-"$PROGRAM" check > report
+"$PROGRAM" check --tables "$tables" > report
 tail -n +2 report > rows
-test "$(wc -l < rows)" -eq 19
+test "$(wc -l < rows)" -eq 25
 
 while read -r setting bound sin_error sin_angle cos_error cos_angle result; do
-  seq 0 65535 | xargs "$PROGRAM" eval "$setting" > values
+  seq 0 65535 | xargs "$PROGRAM" eval --tables "$tables" "$setting" > values
   found=$(awk '
     function abs(x) { return x < 0 ? -x : x }
     function rounded(x) { return int(32768 * x + (x < 0 ? -0.5 : 0.5)) }
@@ -31,5 +32,6 @@ while read -r setting bound sin_error sin_angle cos_error cos_angle result; do
 
   test "$sin_error" -le "$bound"
   test "$cos_error" -le "$bound"
+  test "$sin_error" -eq "$bound" || test "$cos_error" -eq "$bound"
   test "$result" = ok
 done < rows

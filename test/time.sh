@@ -27,3 +27,13 @@ awk '
   /^cheapest within 4 ULP: / { is_right = ($5 in time) && time[$5] == least && $7 == least }
   END { exit !is_right }
 ' pick
+
+# A table's time leaves out measuring its bound. A call that measured it would take milliseconds.
+"$PROGRAM" time cordic16 line taylor5 --tables "$(dirname "$0")/tables.txt" > tables
+cat tables
+awk '
+  NR > 1 { bound[$1] = $2; time[$1] = $3 }
+  END {
+    exit !(bound["taylor5"] == 104 && time["line"] > 0 && time["taylor5"] < time["cordic16"])
+  }
+' tables
