@@ -7,12 +7,16 @@ import ./setting { Setting }
 // Each bound is tight: some angle's error reaches it. That of a user's table is measured at each
 // call, which takes a few milliseconds, so a command pays only for the bounds that it uses.
 pub fn stated_bound(chosen: Setting) -> Int {
+  claim if chosen is :custom(_, _) {
+    stays_within(chosen, result) and not stays_within(chosen, result - 1)
+  }
+
   match chosen {
     :cordic(iterations) => cordic_bounds[iterations - 1]
     :polynomial(:cubic) => 148
     :polynomial(:quintic) => 3
     :polynomial(:septic) => 1
-    :custom(_, _) => measure(angle => chosen.sin_cos(angle)).worst_error()
+    :custom(_, _) => measure_setting(chosen).worst_error()
   }
 }
 
@@ -64,7 +68,7 @@ pub fn check(chosen: Setting) -> Check {
   claim result.bound() == stated_bound(chosen)
   claim result.has_passed() == stays_within(chosen, stated_bound(chosen))
 
-  Check { setting: chosen, measurement: measure(angle => chosen.sin_cos(angle)) }
+  Check { setting: chosen, measurement: measure_setting(chosen) }
 }
 
 // The setting's stated bound, without measuring a user's table again.
@@ -73,6 +77,12 @@ pub fn Check.bound(self) -> Int {
 }
 
 pub fn Check.has_passed(self) -> Bool { @measurement.is_within(@bound()) }
+
+fn measure_setting(chosen: Setting) -> Measurement {
+  claim result.describes(65_536, angle => chosen.sin_cos(angle))
+
+  measure(angle => chosen.sin_cos(angle))
+}
 
 // Compares a kernel with the double-precision reference at every angle.
 fn measure(kernel: fn(Angle) -> SinCos) -> Measurement {
