@@ -3,6 +3,7 @@
 // A vector starts on the x axis, and each iteration turns it toward the angle by a smaller step.
 // Its coordinates are in Q29, and the angle that's left to turn is in 2^32nds of a turn.
 import ./fixed { Angle, Q15, SinCos }
+import ./porting
 
 // This many bring the error down to one unit, which is the least that a saturated result can have.
 pub const max_iterations = 16
@@ -33,10 +34,15 @@ type Rotation { x: i32, y: i32, remaining: i32 }
 pub fn plain_sin_cos(angle: Angle, iterations: Iterations) -> SinCos {
   // `same as` would say nothing about an angle at which this panicked.
   claim never panics
+  claim porting.is_cordic_result(result, constants(iterations), angle)
 
   var rotation = start(angle, iterations)
   for i in 0..iterations {
     invariant -reach(i) <= rotation.x <= reach(i) and -reach(i) <= rotation.y <= reach(i)
+    invariant porting.rotated(i, constants(iterations), angle % 16_384) is (x, y, remaining)
+      and rotation.x == x
+      and rotation.y == y
+      and rotation.remaining == remaining
 
     Rotation { x, y, remaining } = rotation
     rotation = if remaining >= 0 {

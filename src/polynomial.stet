@@ -1,5 +1,6 @@
 // Sine and cosine by a polynomial, in 32-bit integers. It's a built-in minimax one, or the user's.
 import ./fixed { Angle, Offset, Q15, SinCos, quarter_turn }
+import ./porting
 
 pub table Table | degree: Int {
   cubic         | 3
@@ -15,6 +16,7 @@ const quintic: [u32; 3] = [102_912, 42_082, 4709]
 const septic: [u32; 4] = [102_943, 42_329, 5206, 284]
 
 pub fn sin_cos(angle: Angle, table: Table) -> SinCos {
+  claim result == custom_sin_cos(angle, table.coefficients())
   claim never allocates
   claim never frees
   claim never panics
@@ -34,6 +36,8 @@ pub proof fn half_a_turn_negates(angle: Angle, table: Table) {
 // Evaluates the polynomial by Horner's rule. An offset is x in Q14, and the square and the sum are
 // in Q16. Keeping the square in Q15 would add a unit to the worst error.
 inline fn sine(offset: Offset, table: Table) -> Q15 {
+  claim result == custom_sine(offset, table.coefficients()) by { cases table }
+
   x = u32(offset)
   square = (x * x) >> 12
   sum = match table {
@@ -81,6 +85,7 @@ pub fn Table.coefficients(self) -> Coefficients {
 // The same steps, for any mix of signs. The built-in tables don't use this, since finding the signs
 // as it runs would slow them.
 pub fn custom_sin_cos(angle: Angle, coefficients: Coefficients) -> SinCos {
+  claim porting.is_polynomial_result(result, coefficients, angle)
   claim never allocates
   claim never frees
   claim never panics
@@ -94,6 +99,8 @@ pub fn custom_sin_cos(angle: Angle, coefficients: Coefficients) -> SinCos {
 
 // It's unrolled, as the built-in tables are, so that a table's time is closer to theirs.
 inline fn custom_sine(offset: Offset, k: Coefficients) -> Q15 {
+  claim result == porting.sine(k, offset)
+
   x = u32(offset)
   square = (x * x) >> 12
   sum = match k.size {
@@ -102,6 +109,11 @@ inline fn custom_sine(offset: Offset, k: Coefficients) -> Q15 {
     3 => step(k[0], square, step(k[1], square, k[2]))
     4 => step(k[0], square, step(k[1], square, step(k[2], square, k[3])))
     else => step(k[0], square, step(k[1], square, step(k[2], square, step(k[3], square, k[4]))))
+  }
+
+  prove sum == porting.sum_from(0, k, square) by {
+    cases k.size
+    unfold porting.sum_from(0, k, square) 6
   }
 
   fixed.saturate(if sum < 0 { -scaled(u32(-sum), x) } else { scaled(u32(sum), x) })

@@ -2,6 +2,7 @@
 import ./cordic
 import ./fixed { Angle, SinCos }
 import ./polynomial { Coefficients }
+import ./porting
 
 pub type Setting =
   | cordic(cordic.Iterations)
@@ -44,6 +45,15 @@ pub fn Setting.constants(self) -> List<i32> {
     :cordic(iterations) => cordic.constants(iterations)
     :polynomial(table) => table.coefficients()
     :custom(_, coefficients) => coefficients
+  }
+}
+
+// A port that's made from the constants and README.md gives just the setting's results.
+pub proof fn port_matches(chosen: Setting, angle: Angle) {
+  claim if chosen is :cordic(_) {
+    porting.is_cordic_result(chosen.sin_cos(angle), chosen.constants(), angle)
+  } else {
+    porting.is_polynomial_result(chosen.sin_cos(angle), chosen.constants(), angle)
   }
 }
 
