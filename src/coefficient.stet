@@ -37,6 +37,15 @@ fn read_whole(digits: Str) -> Nat {
 
 // Rounds a fraction to the nearest 65,536th, with halves away from zero.
 fn rounded(is_negative: Bool, numerator: Nat, denominator: Nat) -> Coefficient {
+  spec top = numerator.value() * 65_536
+  spec bottom = denominator.value()
+  claim succeeds == (bottom > 0 and 2 * top < 262_143 * bottom)
+  claim if succeeds {
+    if is_negative { result <= 0 } else { result >= 0 }
+  }
+
+  claim if succeeds { -bottom < 2 * (Int(result).abs() * bottom - top) <= bottom }
+
   magnitude = numerator.to_integer().mul_int(65_536).div_rounded(denominator.to_integer(), :half_up)
     else fail Problem.zero_denominator
 

@@ -77,6 +77,10 @@ fn run(command: Command, known: Tables) -> u8 {
     }
   }
 
+  claim if command is :constants(names) and named_or_all(names, known) is some(asked) {
+    any print_constants(settings) returned code { settings == asked and result == code }
+  }
+
   match command {
     :eval(name, angles) => {
       chosen = known.setting_named(name) else return refuse_name("SETTING", known)

@@ -65,6 +65,8 @@ pub const max_coefficients = 5
 
 // The limit on the magnitudes is what keeps every product within 32 bits.
 fn is_within_limits(k: [Coefficient]) -> Bool {
+  claim result == (1 <= k.size <= 5 and k[1..].sum(later => Int(later).abs()) < 65_536)
+
   1 <= k.size <= max_coefficients
     and magnitude_at(k, 1) + magnitude_at(k, 2) + magnitude_at(k, 3) + magnitude_at(k, 4) < 1 << 16
 }

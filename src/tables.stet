@@ -48,10 +48,19 @@ pub fn Tables.is_empty(self) -> Bool { @by_name.is_empty() }
 
 // The built-in settings, and then the tables.
 pub fn Tables.settings(self) -> List<Setting> {
+  claim every chosen: Setting {
+    result.has(chosen) == match chosen {
+      :custom(name, coefficients) => @by_name.get(name) == some(coefficients)
+      else => true
+    }
+  }
+
   setting.built_in() + @by_name.map((name, coefficients) => Setting.custom(name, coefficients))
 }
 
 pub fn Tables.setting_named(self, name: Str) -> Setting? {
+  claim if result is some(chosen) { "{chosen}" == name }
+
   if @by_name.get(name) is some(coefficients) { return :custom(name, coefficients) }
   setting.built_in_named(name)
 }
