@@ -36,7 +36,7 @@ pub proof fn half_a_turn_negates(angle: Angle, table: Table) {
 // Evaluates the polynomial by Horner's rule. An offset is x in Q14, and the square and the sum are
 // in Q16. Keeping the square in Q15 would add a unit to the worst error.
 inline fn sine(offset: Offset, table: Table) -> Q15 {
-  claim result == custom_sine(offset, table.coefficients()) by { cases table }
+  claim result == custom_sine(offset, table.coefficients())
 
   x = u32(offset)
   square = (x * x) >> 12
@@ -113,10 +113,7 @@ inline fn custom_sine(offset: Offset, k: Coefficients) -> Q15 {
     else => step(k[0], square, step(k[1], square, step(k[2], square, step(k[3], square, k[4]))))
   }
 
-  prove sum == porting.sum_from(0, k, square) by {
-    cases k.size
-    unfold porting.sum_from(0, k, square) 6
-  }
+  prove sum == porting.sum_from(0, k, square) by { unfold porting.sum_from(0, k, square) 6 }
 
   fixed.saturate(if sum < 0 { -scaled(u32(-sum), x) } else { scaled(u32(sum), x) })
 }
