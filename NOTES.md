@@ -16,7 +16,7 @@
 5. I can call a kernel from an interrupt handler: it never allocates, frees, panics or hangs.
 6. The setting that I'm told to pick meets my error budget at every angle, and none that does was
    timed as faster.
-7. The kernels need no floating-point unit, and no integer wider than 32 bits.
+7. The kernels need no floating-point unit, and their arithmetic fits in 32 bits.
 8. Every table of mine that's accepted keeps all of these rules, as a built-in polynomial does.
 9. The constants that are printed are the ones that the setting computes with. A port that I make
    from them and README.md matches `eval` bit for bit.

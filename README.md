@@ -1,16 +1,21 @@
 # Fixed-Point Sine Kernels
 
-Computes sine and cosine in 32-bit integers, by CORDIC or by a minimax polynomial. It reports each
-setting's worst error and its time, so that you can pick the cheapest one that's accurate enough.
+Computes sine and cosine in 32-bit integers, by CORDIC, by a minimax polynomial or by a polynomial
+of your own. It reports each setting's worst error and its time, so that you can pick the cheapest
+one that's accurate enough, and it prints the constants that you need to port it.
 
 An angle is from 0 to 65535, in 65,536ths of a turn. A result is Q1.15, in 32,768ths, and saturates
 at -32767 and 32767. Errors are in units in the last place (ULP), against the rounded true value.
+That isn't saturated, so 32767 for the sine of a quarter turn is an error of 1.
 
 | Setting | Kernel | Stated bound, in ULP |
 |-|-|-|
 | `cordic1` to `cordic8` | CORDIC with that many iterations | 23170, 12808, 7846, 4070, 2025, 1022, 511, 255 |
 | `cordic9` to `cordic16` | The same | 128, 64, 32, 16, 8, 4, 2, 1 |
 | `poly3`, `poly5`, `poly7` | The minimax polynomial of that degree | 148, 3, 1 |
+
+Exact zeros and a wave that never dips aren't promised. Within their bounds, `cordic16` gives -1 for
+the sine of 0, and a polynomial may step backward where the true sine rises.
 
 ## Running it
 Build it with `stet build -o tmp/sine`. `eval` prints each angle with its sine and cosine.
@@ -50,8 +55,39 @@ CORDIC only shifts and adds.
     poly7 102943 -42329 5206 -284
 
 If you name no settings, `check`, `time` and `constants` cover them all. The exit code is 1 if a
-setting is over its bound or none meets the budget, and 2 for a wrong command line. Otherwise it's
-101 if the output couldn't be written, or 141 if its pipe was closed.
+setting is over its bound or none meets the budget, and 2 for a wrong command line or tables file.
+Otherwise it's 101 if the output couldn't be written, or 141 if its pipe was closed.
+
+## Your own tables
+Every command accepts `--tables FILE`. Each line of the file has a name and then one to five
+coefficients, of x, x³, x⁵, x⁷ and x⁹, where x runs from 0 to 1 over a quarter turn.
+
+    $ cat tables.txt
+    taylor5 1.5707963 -0.6459641 0.0796926  # From a textbook.
+    $ tmp/sine check taylor5 poly5 --tables tables.txt
+    setting  bound  sin error     at  cos error   at  result
+    taylor5    104        104  15545        104  834  ok
+    poly5        3          3   2717          3  792  ok
+
+- Spaces or tabs separate the words, `#` starts a comment, blank lines are skipped, and Windows line
+  endings work.
+- A name is an ASCII letter, and then any such letters, digits, `-` or `_`. Case matters. It can't
+  be a built-in setting's name, or an earlier line's.
+- A coefficient has an optional sign, and is a decimal (`1`, `0.5`, `1.6e-4`, `1.6E-4`) or a whole
+  number over a positive one (`-21167/32768`). It's rounded to the nearest 65,536th, with halves
+  away from zero.
+- After rounding, the first one's magnitude has to be under 2, and the magnitudes of the others have
+  to add up to less than 1. Any mix of signs is allowed.
+
+The first line that breaks any of this stops the command, even if its table isn't used.
+
+A table's name is a setting. If you name no settings, the file's come after the built-in ones, in
+its order. A table's stated bound is measured: it's the worst error in sine or cosine over all
+angles.
+
+A table's time leaves out reading and measuring it. But its coefficients aren't compiled in, as the
+built-in ones are, so a copy of a built-in table takes up to about half as long again as the
+original. A table whose `sum` (see below) changes sign within a quadrant is slower still.
 
 ## Porting a setting
 These steps and a line of `constants` give just what `eval` does. `a >> n` is a / 2ⁿ rounded down,
@@ -91,18 +127,28 @@ overflow a signed 32-bit integer, so do them and their shifts in an unsigned one
 fits a signed one.
 
 ## What's proved
-For every angle and setting, of the one function by which the commands reach the kernels:
-- The sine and cosine are within the stated bound of the reference. The proof has the compiler run
-  every angle. It takes the reference as given, which is Stet's double-precision sine and cosine,
+For every angle and setting, including every table that can be accepted, of the one function by
+which the commands reach the kernels:
+- The sine and cosine are within the stated bound of the reference. For a built-in setting, the
+  proof has the compiler run every angle. For a table, it shows that the measured bound is just the
+  worst error. It takes the reference as given, which is Stet's double-precision sine and cosine,
   rounded. That those are the true values is only tested.
+- They're just what the steps for a port give, from the setting's constants. So a copy of a built-in
+  table gives that table's results. The proof uses a transcription of those steps, in
+  src/porting.stet. Printing the constants is only tested.
 - The results are from -32767 to 32767. The step that narrows a result to 16 bits saturates, and
   doesn't wrap.
-- Adding half a turn exactly negates the polynomial's sine and cosine.
-- The unrolled CORDIC gives the same result as the plain loop. The two share their tables, their
-  starting vector and their final rounding, so only the bounds and the tests cover those.
+- Adding half a turn exactly negates a polynomial's sine and cosine.
+- The unrolled CORDIC gives the same result as the plain loop.
 - It never overflows, panics or loops forever. The compiler checks that it never allocates or frees.
 
-`check` and `time` each cover the settings that were named, or all of them if none was.
+Of a tables file, once a coefficient's text has been read as a fraction:
+- It's rounded to the nearest 65,536th, with halves away from zero, and is refused just when its
+  denominator is 0 or its magnitude comes to 2 or more.
+- The limits on a table are those above. The rest of reading the file is only tested.
+
+`check`, `time` and `constants` are each given the settings that were named, or all of them if none
+was. Their order in that case is only tested.
 
 Of `check`:
 - It finds each setting's worst errors against the reference, and the first angles that have them.
@@ -119,16 +165,21 @@ Of `time`:
 The proofs stop short of reading the command line and of printing.
 
 ## What's tested
-- The error bounds again, on the built program's output for every angle at every setting, against
-  awk's sine and cosine.
-- That each bound is the exact worst error, so that a budget never rules out a setting that would
-  have met it, and that the table above lists those bounds.
+- The error bounds again, on the built program's output for every angle, against awk's sine and
+  cosine. That covers every built-in setting and six tables, two of them at the limits.
+- That a port to awk, made from the steps above and the printed constants, matches `eval` at every
+  angle of those settings, and that its coordinates and products fit in 32 bits.
+- That each built-in bound is the exact worst error, so that a budget never rules out a setting that
+  would have met it, and that the first table above lists those bounds.
+- Reading a tables file: each way that a line can be wrong, exact halves, numbers of thousands of
+  digits, and a file of 100,000 tables.
 - That CORDIC's tables follow their formulas, and that the polynomials' coefficients are minimax
   ones rounded to Q16.
 - That the kernels use no floats, by a search of their source.
 - The timing. With a kernel that takes a known time on a fake clock, each row gets its own setting's
   time for one call, even if up to 64 other programs take turns at the processor. On the real clock,
-  a script checks that `cordic16` is well behind the cheap settings, and that the pick agrees with
-  the table. No test checks how accurate a real time is.
+  a script checks that `cordic16` is well behind the cheap settings, that a table's time leaves out
+  measuring it, and that the pick agrees with the printed times. No test checks how accurate a real
+  time is.
 - The command line and the printed tables, including that times are in nanoseconds and what `check`
   says of a setting that's over its bound.
