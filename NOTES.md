@@ -1,17 +1,17 @@
 # Notes
 
 ## Open questions about the spec
-- **Are `.5` and `1.` decimals?** The ticket's examples all have digits on both sides of the point.
-  We accept these too, since C does and they can only mean one thing.
-- **Should a table be timed as if it were compiled in?** We time it as it runs here, with its
-  coefficients and their signs read from memory. So a copy of a built-in table is timed as slower
-  than the original, though a port of either would be the same code.
+- **Should a gain over 32768 saturate?** The ticket only says to multiply and round, which could
+  give up to 65533. That would break rule 2, so we saturate, and the wave's peaks are flattened.
+- **Which way does a gain round an exact half?** The ticket doesn't say. We round it away from zero,
+  as we do a coefficient. Always rounding it up would break rule 3.
 
 ## Rules that must always hold
-1. At every angle, my sine and cosine are within the setting's stated bound of the rounded true
-   values, which aren't saturated.
-2. I never get a value outside -32767 to 32767. A value past either end saturates, and doesn't wrap.
-3. Adding half a turn to my angle exactly negates a polynomial's sine and cosine.
+1. At every angle, my sine and cosine at full scale are within the setting's stated bound of the
+   rounded true values, which aren't saturated.
+2. I never get a value outside -32767 to 32767, at any gain. A value past either end saturates, and
+   doesn't wrap.
+3. Adding half a turn to my angle exactly negates a polynomial's sine and cosine, at any gain.
 4. The unrolled CORDIC gives me just what the plain iteration would, at every angle.
 5. I can call a kernel from an interrupt handler: it never allocates, frees, panics or hangs.
 6. The setting that I'm told to pick meets my error budget at every angle, and none that does was
@@ -19,7 +19,10 @@
 7. The kernels need no floating-point unit, and their arithmetic fits in 32 bits.
 8. Every table of mine that's accepted keeps all of these rules, as a built-in polynomial does.
 9. The constants that are printed are the ones that the setting computes with. A port that I make
-   from them and README.md matches `eval` bit for bit.
+   from them and README.md matches `eval` bit for bit, at any gain.
+10. With a gain of 32768, or with none, I get just the kernel's own sine and cosine.
+11. With a gain of 0, every sine and cosine is 0.
+12. Raising the gain never moves a result closer to zero.
 
 ## Other rules
 - CORDIC takes at most 16 iterations, since those already reach the least possible bound.
@@ -29,8 +32,9 @@
 - Of equally fast settings that meet the budget, the first one listed is picked. Times are compared
   in picoseconds, before they're rounded for printing.
 - A budget of 0 is accepted, and no setting meets it.
-- A setting that's named twice gets two equal rows. If `--budget` or `--tables` is given twice, the
-  last counts.
+- A setting that's named twice gets two equal rows. If `--budget`, `--gain` or `--tables` is given
+  twice, the last counts.
+- A decimal needs digits on only one side of its point, so `.5` and `1.` are coefficients.
 - A coefficient is rounded from its exact value, however many digits it or its exponent has. A
   fraction's only sign is at its front.
 - Zeros at the end of a table are kept, so they're printed and timed.
