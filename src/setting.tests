@@ -24,10 +24,11 @@ const fixed_source: Str = embed "fixed.stet"
 const porting_source: Str = embed "porting.stet"
 const cordic_source: Str = embed "cordic.stet"
 const polynomial_source: Str = embed "polynomial.stet"
+const scaling_source: Str = embed "scaling.stet"
 
 // No claim can say this. An integer only becomes a float where a float's type is named.
-test "the kernels use no floats, and no module that could" {
-  source = each(fixed_source, porting_source, cordic_source, polynomial_source)
+test "the kernels and the gain use no floats, and no module that could" {
+  source = each(fixed_source, porting_source, cordic_source, polynomial_source, scaling_source)
   expect not source.contains("F32") and not source.contains("F64")
   expect source.lines().all(line => {
     not line.starts_with("import ")
