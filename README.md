@@ -25,6 +25,19 @@ Build it with `stet build -o tmp/sine`. `eval` prints each angle with its sine a
     5461 16383 28379
     16384 32767 0
 
+`--gain G` turns the wave up or down, for any setting. G is a whole number of 32,768ths, from 0 to
+65535, so 16384 halves the wave and 32768 leaves it as it is. The sine and the cosine are each
+multiplied by G / 32768, and rounded to the nearest whole number, with halves away from zero. They
+still saturate, so a gain over 32768 can flatten the wave's peaks.
+
+    $ tmp/sine eval poly7 8192 --gain 9830
+    8192 6951 6951
+    $ tmp/sine eval poly7 8192 16384 --gain 37837
+    8192 26755 26755
+    16384 32767 0
+
+Only `eval` takes a gain. Bounds, times and constants are those of the wave at full scale.
+
 `check` compares all 65,536 angles with a double-precision reference, and prints the worst errors
 and the first angles that have them.
 

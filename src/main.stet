@@ -7,6 +7,7 @@ import ./cordic
 import ./fixed { Angle }
 import ./polynomial
 import ./report
+import ./scaling { Gain }
 import ./setting { Setting }
 import ./speed
 import ./tables { Tables }
@@ -20,17 +21,21 @@ claim never uses polynomial.custom_sin_cos except [Setting.sin_cos]
 // Computes Q1.15 sines and cosines of angles from 0 to 65535, which is just short of a turn.
 // A setting is cordic1 to cordic16, for that many iterations, or poly3, poly5 or poly7, for the
 // minimax polynomial of that degree, or the name of a table in the --tables file. With no SETTINGS,
-// a command covers them all.
+// a command covers them all. With --gain G, eval scales its results by G / 32768.
 data Options {
   tables: cli.File?,  // lines of a name and the coefficients of x, x^3 and so on, up to x^9
   command: Command,
 }
 
 type Command =
-  | eval(setting: Text, angles: Angles)      // print each angle with its sine and cosine
-  | check(settings: List<Text>)              // find the worst errors over all angles, in ULP
+  | eval(setting: Text, angles: Angles, EvalOptions)  // print each angle with its sine and cosine
+  | check(settings: List<Text>)  // find the worst errors over all angles, in ULP
   | time(settings: List<Text>, TimeOptions)  // time a call on this machine
-  | constants(settings: List<Text>)          // print the integers that a port needs
+  | constants(settings: List<Text>)  // print the integers that a port needs
+
+data EvalOptions {
+  gain: Gain = scaling.full_scale,  // scale by G / 32768 and saturate, for G from 0 to 65535
+}
 
 data TimeOptions {
   budget: Budget?,  // also name the fastest setting whose bound is at most this
@@ -40,6 +45,7 @@ type Angles = List<Angle> where it.size > 0
 
 Options is cli.Cli { tables as "--tables FILE", command as "COMMAND" }
 Command is cli.Cli
+EvalOptions is cli.Cli { gain as "--gain G" }
 TimeOptions is cli.Cli { budget as "--budget ULP" }
 
 fn main() -> u8 {
@@ -82,9 +88,9 @@ fn run(command: Command, known: Tables) -> u8 {
   }
 
   match command {
-    :eval(name, angles) => {
+    :eval(name, angles, options) => {
       chosen = known.setting_named(name) else return refuse_name("SETTING", known)
-      evaluate(chosen, angles)
+      evaluate(chosen, angles, options.gain)
     }
     :check(names) => {
       settings = named_or_all(names, known) else return refuse_name("SETTINGS", known)
@@ -122,9 +128,9 @@ fn refuse_name(operand: Literal, known: Tables) -> u8 {
   cli.report(cli.invalid("sine", message))
 }
 
-fn evaluate(chosen: Setting, angles: [Angle]) -> u8 {
+fn evaluate(chosen: Setting, angles: [Angle], gain: Gain) -> u8 {
   for angle in angles {
-    value = chosen.sin_cos(angle)
+    value = scaling.apply(chosen.sin_cos(angle), gain)
     Console.print("{angle} {value.sin} {value.cos}")
   }
 

@@ -291,3 +291,118 @@ test "time shows a table's measured bound, and holds it to the budget" with scen
       == CommandResult { exit_code: 1, stdout: times, stderr }
   })
 }
+
+test "a gain turns the wave down" with scenarios {
+  with_tool(() => {
+    stdout = """
+      0 0 9830
+      1 1 9830
+      5461 4915 8513
+      8192 6951 6951
+      16384 9830 0
+      21845 8513 -4915
+      40000 -6283 -7560
+      49152 -9830 0
+      65535 -1 9830
+
+      """
+    expect run_command("eval poly7 0 1 5461 8192 16384 21845 40000 49152 65535 --gain 9830")
+      == CommandResult { stdout }
+  })
+}
+
+test "a gain turns the wave up" with scenarios {
+  with_tool(() => {
+    stdout = """
+      7000 23530 29631
+      8192 26759 26751
+      9000 28740 24609
+      24576 26751 -26759
+      40960 -26759 -26751
+      57000 -27632 25848
+
+      """
+    expect run_command("eval cordic12 7000 8192 9000 24576 40960 57000 --gain 37837")
+      == CommandResult { stdout }
+  })
+}
+
+test "a gain saturates the peaks that it pushes past the ends" with scenarios {
+  with_tool(() => {
+    expect run_command("eval poly7 8192 16384 32768 --gain 37837")
+      == CommandResult { stdout: "8192 26755 26755\n16384 32767 0\n32768 0 -32767\n" }
+  })
+}
+
+test "half a turn negates a polynomial, even where a gain gives an exact half" with scenarios {
+  with_tool(() => {
+    expect run_command("eval poly7 5461 38229 --gain 16384")
+      == CommandResult { stdout: "5461 8192 14190\n38229 -8192 -14190\n" }
+  })
+}
+
+test "a gain of 0 gives only zeros" with scenarios {
+  with_tool(() => {
+    expect run_command("eval poly3 0 12345 32768 49152 --gain 0")
+      == CommandResult { stdout: "0 0 0\n12345 0 0\n32768 0 0\n49152 0 0\n" }
+  })
+}
+
+test "the last gain counts, and 32768 is the same as none" with scenarios {
+  with_tool(() => {
+    stdout = """
+      0 -1 32767
+      1 3 32767
+      5461 16383 28379
+      16384 32767 1
+      32768 1 -32767
+      60000 -16587 28260
+
+      """
+    command = "eval cordic16 0 1 5461 16384 32768 60000"
+    expect run_command("{command} --gain 0 --gain 32768") == CommandResult { stdout }
+    expect run_command(command) == CommandResult { stdout }
+  })
+}
+
+test "a gain scales a table's results" with scenarios {
+  with_tool(() => {
+    contents = "# From a textbook.\ntaylor5 1.5707963 -0.6459641 0.0796926\n"
+    stdout = """
+      0 0 26213
+      3000 7436 25167
+      15500 26201 2219
+      38229 -13106 -22710
+      50000 -26210 2129
+
+      """
+    expect run_with(contents, "eval taylor5 0 3000 15500 38229 50000 --gain 26214")
+      == CommandResult { stdout }
+  })
+}
+
+test "a wrong gain is refused before anything is printed" with scenarios {
+  with_tool(() => {
+    expect run_command("eval poly5 0 --gain 65536") == refusal("--gain must be from 0 to 65535")
+    expect run_command("eval poly5 0 --gain -1") == refusal("--gain must be from 0 to 65535")
+    expect run_command("eval poly5 0 --gain 0.5") == refusal("--gain has to be an integer")
+    expect run_command("eval poly5 0 --gain") == refusal("--gain needs a value after it: G")
+  })
+}
+
+test "only eval takes a gain" with scenarios {
+  with_tool(() => {
+    for command in ["check", "time", "constants"] {
+      expect run_command("{command} poly5 --gain 16384") == refusal("unknown option --gain")
+    }
+  })
+}
+
+test "the help describes the gain" with scenarios {
+  with_tool(() => {
+    for command in ["--help", "eval --help"] {
+      help = run_command(command).stdout
+      expect help.contains("--gain G") and help.contains("G / 32768")
+    }
+  })
+}
