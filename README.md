@@ -139,6 +139,11 @@ out `s` and `c`, the offset's sine and cosine, and then return these:
 overflow a signed 32-bit integer, so do them and their shifts in an unsigned one. Every other value
 fits a signed one.
 
+**Gain.** For `--gain G`, replace the sine and the cosine, each as `v`, with this. Every value fits
+a signed 32-bit integer.
+
+    saturate(sign(v) * ((abs(v) * G + 16384) >> 15))
+
 ## What's proved
 For every angle and setting, including every table that can be accepted, of the one function by
 which the commands reach the kernels:

@@ -7,9 +7,11 @@ tables="$(dirname "$0")/tables.txt"
 "$PROGRAM" constants --tables "$tables" > constants
 test "$(wc -l < constants)" -eq 25
 
-while read -r setting integers; do
-  seq 0 65535 | xargs "$PROGRAM" eval --tables "$tables" "$setting" > values
-  awk -v setting="$setting" -v integers="$integers" '
+# Compares $setting at the given gain, or with no --gain if that's empty.
+compare() {
+  gain=$1
+  seq 0 65535 | xargs "$PROGRAM" eval --tables "$tables" ${gain:+--gain "$gain"} "$setting" > values
+  awk -v setting="$setting" -v integers="$integers" -v gain="$gain" '
     function abs(a) { return a < 0 ? -a : a }
     function sign(a) { return a < 0 ? -1 : 1 }
     function shift(a, n,  q) { q = int(a / 2 ^ n); return q * 2 ^ n > a ? q - 1 : q }
@@ -38,6 +40,12 @@ while read -r setting integers; do
       return saturate(sign(sum) * shift(unsigned(abs(sum) * a + 16384), 15))
     }
 
+    function scaled(v) {
+      return gain == "" ? v : saturate(sign(v) * shift(signed(abs(v) * gain + 16384), 15))
+    }
+
+    function show(angle, a, b) { printf "%d %d %d\n", angle, scaled(a), scaled(b) }
+
     BEGIN {
       count = split(integers, k)
       for (angle = 0; angle < 65536; angle++) {
@@ -45,13 +53,22 @@ while read -r setting integers; do
         if (setting ~ /^cordic/) cordic(offset)
         else { s = sine(offset); c = sine(16384 - offset) }
 
-        if (quadrant == 0) printf "%d %d %d\n", angle, s, c
-        if (quadrant == 1) printf "%d %d %d\n", angle, c, -s
-        if (quadrant == 2) printf "%d %d %d\n", angle, -s, -c
-        if (quadrant == 3) printf "%d %d %d\n", angle, -c, s
+        if (quadrant == 0) show(angle, s, c)
+        if (quadrant == 1) show(angle, c, -s)
+        if (quadrant == 2) show(angle, -s, -c)
+        if (quadrant == 3) show(angle, -c, s)
       }
     }
   ' > ported || { echo "$setting: a value didn't fit in 32 bits"; exit 1; }
 
-  cmp values ported || { echo "$setting: the port differs from eval"; exit 1; }
+  cmp values ported || { echo "$setting, gain ${gain:-none}: the port differs"; exit 1; }
+}
+
+while read -r setting integers; do
+  compare ""
+
+  # One setting of each kind also gets a gain that gives many exact halves, and one that saturates.
+  case $setting in
+    cordic16 | poly7 | lowest) compare 16384; compare 65535 ;;
+  esac
 done < constants
