@@ -40,6 +40,10 @@ pub spec fn rotated(count: Int, constants: [i32], offset: Int) -> (Int, Int, Int
   }
 }
 
+pub spec fn with_gain(v: Int, gain: Int) -> Int {
+  saturate(v.sign() * ((v.abs() * gain + 16_384) >> 15))
+}
+
 spec fn is_in_quadrant(value: SinCos, angle: Int, s: Int, c: Int) -> Bool {
   match angle >> 14 {
     0 => value.sin == s and value.cos == c

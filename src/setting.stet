@@ -3,6 +3,7 @@ import ./cordic
 import ./fixed { Angle, SinCos }
 import ./polynomial { Coefficients }
 import ./porting
+import ./scaling { Gain }
 
 pub type Setting =
   | cordic(cordic.Iterations)
@@ -63,6 +64,17 @@ pub proof fn half_a_turn_negates(chosen: Setting, angle: Angle) {
 
   claim chosen.sin_cos(angle +% 32_768).sin == -chosen.sin_cos(angle).sin
   claim chosen.sin_cos(angle +% 32_768).cos == -chosen.sin_cos(angle).cos
+}
+
+// A gain keeps that symmetry, so it adds no offset to the wave.
+pub proof fn half_a_turn_negates_at_any_gain(chosen: Setting, angle: Angle, gain: Gain) {
+  require chosen is :polynomial(_) | :custom(_, _)
+
+  spec value = scaling.apply(chosen.sin_cos(angle), gain)
+  spec opposite = scaling.apply(chosen.sin_cos(angle +% 32_768), gain)
+  claim opposite.sin == -value.sin and opposite.cos == -value.cos
+
+  half_a_turn_negates(chosen, angle)
 }
 
 Setting is Shown {
