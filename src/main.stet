@@ -72,7 +72,13 @@ fn load_tables(file: Path?) -> Tables {
 }
 
 fn run(command: Command, known: Tables) -> u8 {
-  // A command gets just the settings and the budget that were read, and decides the exit code.
+  // A command gets just the operands and the options that were read, and decides the exit code.
+  claim if command is :eval(name, asked, options) and known.setting_named(name) is some(named) {
+    any evaluate(chosen, angles, gain) returned code {
+      chosen == named and angles == asked and gain == options.gain and result == code
+    }
+  }
+
   claim if command is :check(names) and named_or_all(names, known) is some(asked) {
     any check(settings) returned code { settings == asked and result == code }
   }
@@ -129,6 +135,11 @@ fn refuse_name(operand: Literal, known: Tables) -> u8 {
 }
 
 fn evaluate(chosen: Setting, angles: [Angle], gain: Gain) -> u8 {
+  claim io.printed() == angles.flat_map(angle => {
+    value = scaling.apply(chosen.sin_cos(angle), gain)
+    "{angle} {value.sin} {value.cos}\n".bytes
+  })
+
   for angle in angles {
     value = scaling.apply(chosen.sin_cos(angle), gain)
     Console.print("{angle} {value.sin} {value.cos}")
