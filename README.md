@@ -160,6 +160,17 @@ which the commands reach the kernels:
 - The unrolled CORDIC gives the same result as the plain loop.
 - It never overflows, panics or loops forever. The compiler checks that it never allocates or frees.
 
+Those are the results at full scale. For every gain, of the step that then scales them:
+- Each is multiplied by G / 32768, rounded to the nearest with halves away from zero, and saturated
+  at -32767 and 32767. That's just what the step for a port gives.
+- A gain of 32768 changes nothing, and a gain of 0 gives 0. Raising the gain never moves a result
+  closer to zero.
+- Adding half a turn still exactly negates a polynomial's sine and cosine.
+- It never overflows, panics or loops forever. The compiler checks that it never allocates or frees.
+
+`eval` prints just one line for each angle, in order, with the named setting's sine and cosine at
+the gain that was read. That no `--gain` is read as 32768 is only tested.
+
 Of a tables file, once a coefficient's text has been read as a fraction:
 - It's rounded to the nearest 65,536th, with halves away from zero, and is refused just when its
   denominator is 0 or its magnitude comes to 2 or more.
@@ -180,24 +191,25 @@ Of `time`:
   a stated bound within the budget was timed as faster, and a tie goes to the first one listed. One
   is picked whenever any qualifies, and the exit code is 1 just when none does.
 
-The proofs stop short of reading the command line and of printing.
+The proofs stop short of reading the command line, and of printing anything but `eval`'s lines.
 
 ## What's tested
 - The error bounds again, on the built program's output for every angle, against awk's sine and
   cosine. That covers every built-in setting and six tables, two of them at the limits.
 - That a port to awk, made from the steps above and the printed constants, matches `eval` at every
-  angle of those settings, and that its coordinates and products fit in 32 bits.
+  angle of those settings, and that its coordinates and products fit in 32 bits. For three of them,
+  it also matches at gains of 16384 and 65535.
 - That each built-in bound is the exact worst error, so that a budget never rules out a setting that
   would have met it, and that the first table above lists those bounds.
 - Reading a tables file: each way that a line can be wrong, exact halves, numbers of thousands of
   digits, and a file of 100,000 tables.
 - That CORDIC's tables follow their formulas, and that the polynomials' coefficients are minimax
   ones rounded to Q16.
-- That the kernels use no floats, by a search of their source.
+- That the kernels and the gain use no floats, by a search of their source.
 - The timing. With a kernel that takes a known time on a fake clock, each row gets its own setting's
   time for one call, even if up to 64 other programs take turns at the processor. On the real clock,
   a script checks that `cordic16` is well behind the cheap settings, that a table's time leaves out
   measuring it, and that the pick agrees with the printed times. No test checks how accurate a real
   time is.
 - The command line and the printed tables, including that times are in nanoseconds and what `check`
-  says of a setting that's over its bound.
+  says of a setting that's over its bound. That also covers which gains and commands are refused.
