@@ -145,53 +145,55 @@ a signed 32-bit integer.
     saturate(sign(v) * ((abs(v) * G + 16384) >> 15))
 
 ## What's proved
-For every angle and setting, including every table that can be accepted, of the one function by
-which the commands reach the kernels:
-- The sine and cosine are within the stated bound of the reference. For a built-in setting, the
-  proof has the compiler run every angle. For a table, it shows that the measured bound is just the
-  worst error. It takes the reference as given, which is Stet's double-precision sine and cosine,
-  rounded. That those are the true values is only tested.
-- They're just what the steps for a port give, from the setting's constants. So a copy of a built-in
-  table gives that table's results. The proof uses a transcription of those steps, in
-  src/porting.stet. Printing the constants is only tested.
-- The results are from -32767 to 32767. The step that narrows a result to 16 bits saturates, and
-  doesn't wrap.
+**The kernels,** at every angle and setting, including any table that can be accepted:
+- The sine and cosine are within the stated bound of the reference, and a table's bound is exactly
+  its worst error. The reference is Stet's double-precision sine and cosine, rounded. That those are
+  the true values is only tested.
+- They're just what the steps for a port give, from the setting's constants. So a table with a
+  built-in polynomial's coefficients gives that polynomial's results.
+- They're from -32767 to 32767. A value past either end saturates, and doesn't wrap.
 - Adding half a turn exactly negates a polynomial's sine and cosine.
 - The unrolled CORDIC gives the same result as the plain loop.
-- It never overflows, panics or loops forever. The compiler checks that it never allocates or frees.
 
-Those are the results at full scale. For every gain, of the step that then scales them:
-- Each is multiplied by G / 32768, rounded to the nearest with halves away from zero, and saturated
-  at -32767 and 32767. That's just what the step for a port gives.
+**The gain,** for every G:
+- Each result is multiplied by G / 32768, rounded to the nearest with halves away from zero, and
+  saturated. That's just what the step for a port gives.
 - A gain of 32768 changes nothing, and a gain of 0 gives 0. Raising the gain never moves a result
   closer to zero.
 - Adding half a turn still exactly negates a polynomial's sine and cosine.
-- It never overflows, panics or loops forever. The compiler checks that it never allocates or frees.
 
-`eval` prints just one line for each angle, in order, with the named setting's sine and cosine at
-the gain that was read. That no `--gain` is read as 32768 is only tested.
+The kernels and the gain never overflow, panic or loop forever, and the compiler checks that they
+never allocate or free.
 
-Of a tables file, once a coefficient's text has been read as a fraction:
-- It's rounded to the nearest 65,536th, with halves away from zero, and is refused just when its
-  denominator is 0 or its magnitude comes to 2 or more.
-- The limits on a table are those above. The rest of reading the file is only tested.
+**Your tables:**
+- No table outside the limits above is accepted.
+- A coefficient is rounded to the nearest 65,536th, with halves away from zero. The rounding refuses
+  it just when its denominator is 0 or its magnitude comes to 2 or more. Decimals under a millionth,
+  or of 10 or more, take a shortcut to 0 or a refusal, which is only tested.
 
-`check`, `time` and `constants` are each given the settings that were named, or all of them if none
-was. Their order in that case is only tested.
-
-Of `check`:
-- It finds each setting's worst errors against the reference, and the first angles that have them.
-- Its exit code is 0 just when every setting that it covers is within its bound.
-
-Of `time`:
-- The call that's timed gives the sine and cosine of the setting that it's passed. Measuring that
-  call, and putting its time in the right row, are only tested.
-- The table and the pick are made from the same times, and the pick from the budget that was read.
-- The pick's stated bound is within the budget, and so is its error at every angle. No setting with
-  a stated bound within the budget was timed as faster, and a tie goes to the first one listed. One
+**The commands,** once the command line has been read and the settings have been found:
+- `eval` prints a line for each angle, in order, with the setting's sine and cosine at the gain.
+- `check`, `time` and `constants` are each given the named settings, or all of them if you name
+  none.
+- `check` finds each setting's worst errors, and the first angles that have them. It exits with 0
+  just when each setting is within its bound. A table always is, since its bound is measured.
+- `time` makes its rows and its pick from the same times. The call that it times gives the setting's
+  sine and cosine.
+- The pick's stated bound is within your budget, and so is its error at every angle. No setting
+  whose bound is within the budget was timed as faster, and a tie goes to the first one listed. One
   is picked whenever any qualifies, and the exit code is 1 just when none does.
 
-The proofs stop short of reading the command line, and of printing anything but `eval`'s lines.
+**Where the proofs stop.** These are only tested:
+- Reading the command line, including that no `--gain` means 32768.
+- The rest of reading a tables file, including turning a coefficient's text into a number, and
+  accepting every good line.
+- That a setting's name finds the right kernel and coefficients, and the order of the settings when
+  you name none.
+- That a port's values fit in 32 bits. The proofs use a copy of the steps for a port, in
+  src/porting.stet, whose integers have no limit.
+- Measuring a call's time, and putting it in the right row.
+- All printing but `eval`'s lines, including the constants, and that `eval` prints nothing else.
+- That the program doesn't panic outside the kernels and the gain.
 
 ## What's tested
 - The error bounds again, on the built program's output for every angle, against awk's sine and
