@@ -37,3 +37,13 @@ awk '
     exit !(bound["taylor5"] == 104 && time["line"] > 0 && time["taylor5"] < time["cordic16"])
   }
 ' tables
+
+# Copies of a table take the same time, wherever they're listed. This one's sum changes sign, so its
+# time depends on how well the processor guesses. Taking the middle of five runs allows for noise.
+for name in a b c d e; do echo "$name -0.5 0.7 -0.1 0.15"; done > copies
+for run in 1 2 3 4 5; do
+  "$PROGRAM" time a b c d e --tables copies > places
+  awk '{ time[$1] = $3 } END { print time["e"] / time["a"] }' places
+done > ratios
+cat ratios
+sort -n ratios | awk 'NR == 3 { is_right = 0.95 < $1 && $1 < 1.05 } END { exit !is_right }'
