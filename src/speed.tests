@@ -109,3 +109,47 @@ test "however the processor is shared, a time is just the call's own work" (
   clock = KernelClock { turn_ns, wait_ns: others * turn_ns }
   expect time_two(clock, first_ns, second_ns) == [first_ns * 1000, second_ns * 1000]
 }
+
+// A processor that guesses a kernel's branches. A call takes half as long if its angle and the
+// three before it also came in that order within the last `memory` calls, at any setting.
+type Predictor {
+  memory: Int,
+  calls: Int = 0,
+  latest_angles: u64 = 0,
+  last_seen: Map<u64, Int> = Map(),
+}
+
+fn Predictor.call_ns(edit self, chosen: Setting, angle: Angle) -> Int {
+  @calls += 1
+  @latest_angles = (@latest_angles <<% 16) | u64(angle)
+  is_learned = @last_seen.get(@latest_angles) is some(call) and @calls - call <= @memory
+  @last_seen[@latest_angles] = @calls
+  if is_learned { cost_ns(chosen) / 2 } else { cost_ns(chosen) }
+}
+
+// There are few choices, so that a list often has repeats, and copies of a table.
+const choices: List<Setting> = [
+  :cordic(1),
+  :cordic(16),
+  :custom("a", [1]),
+  :custom("b", [1]),
+  :custom("c", [1, 2]),
+]
+
+type Choice = Int where 0 <= it < choices.size
+type Listed = List<Choice> where 1 <= it.size <= 5
+type Memory = Int where 0 <= it <= 1_000_000
+
+test "a setting gets its own time, wherever it's listed and whatever the processor has seen" (
+  listed: Listed,
+  memory: Memory,
+) with FineClock = KernelClock {} {
+  settings = listed.map(choice => choices[choice])
+  var predictor = Predictor { memory }
+  times = time_kernel(settings, (chosen, angle) => {
+    FineClock.work(predictor.call_ns(chosen, angle))
+    SinCos { sin: 0, cos: 0 }
+  })
+
+  expect times.map(timed => timed.picoseconds) == settings.map(chosen => cost_ns(chosen) * 1000)
+}
