@@ -23,12 +23,13 @@
 10. With a gain of 32768, or with none, I get just the kernel's own sine and cosine.
 11. With a gain of 0, every sine and cosine is 0.
 12. Raising the gain never moves a result closer to zero.
+13. Apart from noise, a setting gets the same time wherever I list it, and whatever I list with it.
 
 ## Other rules
 - CORDIC takes at most 16 iterations, since those already reach the least possible bound.
 - A setting's time is that of its fastest round, so that other programs don't add to it. Each round
-  takes the next 4,096 angles of a fixed, shuffled order. Each angle is a call of its own, and its
-  time includes a nanosecond or two for the timing loop.
+  takes the next 4,096 angles of a fixed, shuffled list, in a new order for each setting. Each angle
+  is a call of its own, and its time includes a nanosecond or two for the timing loop.
 - Of equally fast settings that meet the budget, the first one listed is picked. Times are compared
   in picoseconds, before they're rounded for printing.
 - A budget of 0 is accepted, and no setting meets it.

@@ -58,8 +58,9 @@ fastest setting whose bound is at most that.
     cheapest within 4 ULP: poly5, at 6.43 ns per call
 
 The times are the best that the machine running the command achieved, so they leave out waiting for
-other programs. A chip with a slow multiplier, or none, may rank the settings differently, since
-CORDIC only shifts and adds.
+other programs. Apart from noise, a setting's time doesn't depend on its place in the list, or on
+which others are there. A chip with a slow multiplier, or none, may rank the settings differently,
+since CORDIC only shifts and adds.
 
 `constants` prints each setting's name and the integers that it computes with, for a port.
 
@@ -209,9 +210,10 @@ never allocate or free.
   ones rounded to Q16.
 - That the kernels and the gain use no floats, by a search of their source.
 - The timing. With a kernel that takes a known time on a fake clock, each row gets its own setting's
-  time for one call, even if up to 64 other programs take turns at the processor. On the real clock,
-  a script checks that `cordic16` is well behind the cheap settings, that a table's time leaves out
-  measuring it, and that the pick agrees with the printed times. No test checks how accurate a real
-  time is.
+  time for one call, even if up to 64 other programs take turns at the processor, or if the
+  processor gets faster at runs of angles that it has seen. On the real clock, a script checks that
+  `cordic16` is well behind the cheap settings, that a table's time leaves out measuring it, that
+  the first and last of five copies of a table are within 5%, and that the pick agrees with the
+  printed times. No test checks how accurate a real time is.
 - The command line and the printed tables, including that times are in nanoseconds and what `check`
   says of a setting that's over its bound. That also covers which gains and commands are refused.

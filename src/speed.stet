@@ -35,13 +35,16 @@ const options = timing.Options { time_per_case: 100ms, rounds: 3200 }
 fn time_kernel(settings: [Setting], kernel: fn(Setting, Angle) -> SinCos) -> List<Timed> {
   claim has_row_for_each(result, settings)
 
-  parts = shuffled_angles().chunks(angles_per_round).map(part => timing.inputs(part))
-  var round = 0
+  var angles = shuffled_angles(), rng = random.new(2), round = 0
   report = timing.run(options, (edit bench) => {
-    angles = parts[round % parts.size]
+    start = round * angles_per_round % angles.size
+    edit part = angles[start..start + angles_per_round]
     round += 1
     for chosen in settings {
-      bench.time("{chosen}", angles, angle => kernel(chosen, angle))
+      // A processor learns the branches that an order of angles takes, so a setting would look
+      // faster in one that a similar setting had just had.
+      rng.shuffle(edit part)
+      bench.time("{chosen}", timing.inputs(part), angle => kernel(chosen, angle))
     }
   })
 

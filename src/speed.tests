@@ -61,9 +61,9 @@ test "a setting's rounds go through all the shuffled angles, again and again"
     SinCos { sin: 0, cos: 0 }
   })
 
-  angles = shuffled_angles()
+  parts = shuffled_angles().chunks(4096).map(part => part.sorted())
   expect seen.size >= 2 * 65_536
-  expect seen.chunks(65_536).all(pass => pass == angles[..pass.size])
+  for round, angles in seen.chunks(4096).list() { expect angles.sorted() == parts[round % 16] }
 }
 
 test "the timed inputs hold every angle once" {
