@@ -256,6 +256,24 @@ test "every command refuses a bad line, even if its table isn't used" with scena
   })
 }
 
+test "a carriage return with no line feed is refused, even in a comment" with scenarios {
+  with_tool(() => {
+    message = "a carriage return has to be directly followed by a line feed, in ASCII or UTF-8"
+    expect run_with("# mine\rtaylor5 1.5707963 -0.6459641 0.0796926\r", "check")
+      == CommandResult { exit_code: 2, stderr: "sine: line 1: {message}\n" }
+    expect run_with("a 1.5 -0.5\r\nb 1 # the first try\rc 1.57 -0.64 0.07\nd 1\n", "constants a")
+      == CommandResult { exit_code: 2, stderr: "sine: line 2: {message}\n" }
+  })
+}
+
+test "a comment may end as a Windows line does" with scenarios {
+  with_tool(() => {
+    contents = "# mine\r\n\r\ntaylor5 1.5707963 -0.6459641 0.0796926 # From a textbook.\r\nflat 1.5 -0.5 #\r\n"
+    expect run_with(contents, "eval flat 0 634 16384 40000 --gain 65535 --gain 32767")
+      == CommandResult { stdout: "0 0 32766\n634 1901 32694\n16384 32766 0\n40000 -20286 -24599\n" }
+  })
+}
+
 test "an unreadable tables file is refused" with scenarios {
   with_tool(() => {
     expect run_command("eval poly7 0 --tables absent.txt")
