@@ -72,3 +72,38 @@ test "any table that's written out reads back the same" (coefficients: Coefficie
   line = "mine " + coefficients.map(value => "{value}/65536").join(" ")
   expect load_contents(line).setting_named("mine") == :custom("mine", coefficients)
 }
+
+table Ending | text: Literal {
+  unix       | "\n"
+  windows    | "\r\n"
+  old_mac    | "\r"
+  doubled    | "\r\r\n"
+  backward   | "\n\r"
+}
+
+type Line { has_table: Bool, has_comment: Bool, ending: Ending }
+
+test "however my lines end, I get every table, or a refusal at the first lone carriage return" (
+  lines: List<Line>,
+  has_last_ending: Bool,
+) {
+  var contents = "", written = List<Text>()
+  for at, line in lines {
+    if line.has_table {
+      contents.add("t{at} 1")
+      written.push("t{at} 65536")
+    }
+
+    if line.has_comment { contents.add("# note") }
+    if at < lines.size - 1 or has_last_ending { contents.add(line.ending.text) }
+  }
+
+  (before, after) = contents.replace("\r\n", "\n").cut('\r')
+  if after is none {
+    expect listed(contents) == written.join("; ")
+  } else {
+    expect listed(contents) fails BadLine { number, message }
+      and number == before.count("\n") + 1
+      and message.contains("carriage return")
+  }
+}
