@@ -24,6 +24,7 @@
 11. With a gain of 0, every sine and cosine is 0.
 12. Raising the gain never moves a result closer to zero.
 13. Apart from noise, a setting gets the same time wherever I list it, and whatever I list with it.
+14. Every table that I supply is either available as a setting, or the command is refused.
 
 ## Other rules
 - CORDIC takes at most 16 iterations, since those already reach the least possible bound.
@@ -41,4 +42,5 @@
 - Zeros at the end of a table are kept, so they're printed and timed.
 - A tables file may be empty, or begin with a UTF-8 byte-order mark. A comment may be in any
   encoding that extends ASCII, and needs no space before its `#`.
+- A lone carriage return is reported ahead of anything else that's wrong with its line.
 - A fault in the tables file is reported ahead of a setting that isn't known.

@@ -83,8 +83,9 @@ coefficients, of x, x³, x⁵, x⁷ and x⁹, where x runs from 0 to 1 over a qu
     taylor5    104        104  15545        104  834  ok
     poly5        3          3   2717          3  792  ok
 
-- Spaces or tabs separate the words, `#` starts a comment, blank lines are skipped, and Windows line
-  endings work.
+- Spaces or tabs separate the words, `#` starts a comment, and blank lines are skipped.
+- A line ends at a line feed, and Windows line endings work. A carriage return that isn't directly
+  followed by a line feed makes its line wrong, even in a comment.
 - A name is an ASCII letter, and then any such letters, digits, `-` or `_`. Case matters. It can't
   be a built-in setting's name, or an earlier line's.
 - A coefficient has an optional sign, and is a decimal (`1`, `0.5`, `1.6e-4`, `1.6E-4`) or a whole
@@ -204,8 +205,8 @@ never allocate or free.
   it also matches at gains of 16384 and 65535.
 - That each built-in bound is the exact worst error, so that a budget never rules out a setting that
   would have met it, and that the first table above lists those bounds.
-- Reading a tables file: each way that a line can be wrong, exact halves, numbers of thousands of
-  digits, and a file of 100,000 tables.
+- Reading a tables file: each way that a line can be wrong, mixed line endings, exact halves,
+  numbers of thousands of digits, and a file of 100,000 tables.
 - That CORDIC's tables follow their formulas, and that the polynomials' coefficients are minimax
   ones rounded to Q16.
 - That the kernels and the gain use no floats, by a search of their source.

@@ -8,6 +8,8 @@ import ./setting { Setting }
 pub type Tables { by_name: Map<Text, Coefficients> }
 
 pub table Problem | message: Literal {
+  lone_return  // A Windows line ending in UTF-16 looks like one too.
+    | "a carriage return has to be directly followed by a line feed, in ASCII or UTF-8"
   not_utf8        | "it isn't ASCII or UTF-8 text"
   bad_name        | "a name has to be an ASCII letter, and then any such letters, digits, - or _"
   built_in_name   | "that's the name of a built-in setting"
@@ -67,8 +69,12 @@ pub fn Tables.setting_named(self, name: Str) -> Setting? {
 
 const separators = ascii_set(" \t")
 
-// The comment is cut off first, so that its encoding doesn't matter.
+// The line comes without its LF or CR LF.
 fn Tables.add(edit self, line: [u8]) {
+  // An editor may show what follows a CR as a new line, so a comment mustn't hide it.
+  if line.has('\r') { fail Problem.lone_return }
+
+  // The comment is cut off before decoding, so that its encoding doesn't matter.
   text = line.cut('#').0.utf8() else fail Problem.not_utf8
   words = text.split_in(separators).filter(word => not word.is_empty())
   name = words.first() else return

@@ -42,6 +42,10 @@ fn expect_refusal(line: [u8], message: Literal) {
 }
 
 test "the first bad line is refused, with its number and what's wrong" {
+  for line in ["a 1\rb 1", "# a\rb 1", "a 1 #\r\r", "\ra 1", "9a\r1"] {
+    expect_refusal(line, Problem.lone_return.message)
+  }
+
   expect_refusal([0xff, 0xfe, 'a', 0], Problem.not_utf8.message)
   for line in ["9a 1", "_a 1", "-a 1", "a.b 1", "é 1", "aé 1", "1 0.5", "a\u{a0}1", "\u{c}"] {
     expect_refusal(line, Problem.bad_name.message)
@@ -56,9 +60,14 @@ test "the first bad line is refused, with its number and what's wrong" {
 
   expect_refusal("a -1.999993", coefficient.Problem.too_large.message)
   expect_refusal("a 1 1/0", coefficient.Problem.zero_denominator.message)
-  for line in ["a 1, 0.5", "a 1\u{b}0.5", "a 1\rb 1", "a - 1"] {
+  for line in ["a 1, 0.5", "a 1\u{b}0.5", "a - 1"] {
     expect_refusal(line, coefficient.Problem.malformed.message)
   }
+}
+
+test "a carriage return can't end the file" {
+  contents = each("a 1\r", "a 1 # note\r", "\r")
+  expect load_contents(contents) fails BadLine { number: 1, message: Problem.lone_return.message }
 }
 
 test "a name is a built-in setting's or a table's" {
