@@ -408,6 +408,28 @@ test "a wrong gain is refused before anything is printed" with scenarios {
   })
 }
 
+test "a second tables file is refused" with scenarios {
+  with_tool(() => {
+    write_file("a.txt", "taylor5 1.5707963 -0.6459641 0.0796926\n")
+    write_file("b.txt", "flat 1.5 -0.5\n")
+    expect run_command("--tables a.txt check --tables b.txt") == refusal("--tables was given twice")
+  })
+}
+
+test "a wrong gain is refused, even if a good one follows" with scenarios {
+  with_tool(() => {
+    expect run_command("eval poly7 0 --gain 70000 --gain 5")
+      == refusal("--gain must be from 0 to 65535")
+  })
+}
+
+test "a wrong budget is refused, even if a good one follows" with scenarios {
+  with_tool(() => {
+    expect run_command("time poly3 --budget x --budget 200")
+      == refusal("--budget has to be an integer")
+  })
+}
+
 test "only eval takes a gain" with scenarios {
   with_tool(() => {
     for command in ["check", "time", "constants"] {
