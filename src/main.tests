@@ -430,6 +430,47 @@ test "a wrong budget is refused, even if a good one follows" with scenarios {
   })
 }
 
+table Repeatable | command: Literal     | good: [Literal; 2] | bad: [Literal; 3] {
+  gain           | "eval poly7 5461"    | ["0", "65535"]     | ["65536", "-1", "x"]
+  budget         | "time poly3 cordic1" | ["3", "148"]       | ["0.5", "-1", "x"]
+}
+
+type Picks = List<Pick> where 1 <= it.size <= 4
+type Pick = Int where 0 <= it < 5
+
+test "an option's first wrong value is refused, and if there's none, its last counts" (
+  option: Repeatable,
+  picks: Picks,
+) with scenarios {
+  values = picks.map(pick => if pick < 2 { option.good[pick] } else { option.bad[pick - 2] })
+  first_wrong = values.first_where(value => option.bad.has(value))
+  with_tool(() => {
+    uses = values.map(value => "--{option.name} {value}").join(" ")
+    repeated = run_command("{option.command} {uses}")
+    deciding = first_wrong else values[values.size - 1]
+    expect repeated == run_command("{option.command} --{option.name} {deciding}")
+    expect (repeated.exit_code == 2) == (first_wrong is not none)
+  })
+}
+
+test "a second --tables is refused, wherever it stands and whatever it names" with scenarios {
+  with_tool(() => {
+    write_file("a.txt", "a 1\n")
+    write_file("b.txt", "b 1\n")
+    uses = ["--tables a.txt", "--tables=b.txt", "--tables absent.txt"]
+    for command in ["eval poly3 0", "check poly3", "time poly3", "constants"] {
+      for first in uses {
+        for second in uses {
+          both = "{first} {second}"
+          for line in ["{both} {command}", "{first} {command} {second}", "{command} {both}"] {
+            expect run_command(line) == refusal("--tables was given twice")
+          }
+        }
+      }
+    }
+  })
+}
+
 test "only eval takes a gain" with scenarios {
   with_tool(() => {
     for command in ["check", "time", "constants"] {
