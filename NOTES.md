@@ -34,8 +34,7 @@
 - Of equally fast settings that meet the budget, the first one listed is picked. Times are compared
   in picoseconds, before they're rounded for printing.
 - A budget of 0 is accepted, and no setting meets it.
-- A setting that's named twice gets two equal rows. If `--budget`, `--gain` or `--tables` is given
-  twice, the last counts, and the earlier value isn't checked.
+- A setting that's named twice gets two equal rows.
 - A decimal needs digits on only one side of its point, so `.5` and `1.` are coefficients.
 - A coefficient is rounded from its exact value, however many digits it or its exponent has. A
   fraction's only sign is at its front.

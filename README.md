@@ -68,6 +68,9 @@ since CORDIC only shifts and adds.
     cordic3 329408954 536870912 316933406 167458907
     poly7 102943 -42329 5206 -284
 
+If `--gain` or `--budget` is given more than once, the last counts, but every value has to be valid.
+A second `--tables` is refused.
+
 If you name no settings, `check`, `time` and `constants` cover them all. The exit code is 1 if a
 setting is over its bound or none meets the budget, and 2 for a wrong command line or tables file.
 Otherwise it's 101 if the output couldn't be written, or 141 if its pipe was closed.

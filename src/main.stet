@@ -22,6 +22,7 @@ claim never uses polynomial.custom_sin_cos except [Setting.sin_cos]
 // A setting is cordic1 to cordic16, for that many iterations, or poly3, poly5 or poly7, for the
 // minimax polynomial of that degree, or the name of a table in the --tables file. With no SETTINGS,
 // a command covers them all. With --gain G, eval scales its results by G / 32768.
+// If --gain or --budget is repeated, the last counts.
 data Options {
   tables: cli.File?,  // lines of a name and the coefficients of x, x^3 and so on, up to x^9
   command: Command,
@@ -34,19 +35,19 @@ type Command =
   | constants(settings: List<Text>)  // print the integers that a port needs
 
 data EvalOptions {
-  gain: Gain = scaling.full_scale,  // scale by G / 32768 and saturate, for G from 0 to 65535
+  gains: List<Gain>,  // scale by G / 32768 and saturate, for G from 0 to 65535 (32768 by default)
 }
 
 data TimeOptions {
-  budget: Budget?,  // also name the fastest setting whose bound is at most this
+  budgets: List<Budget>,  // also name the fastest setting whose bound is at most this
 }
 
 type Angles = List<Angle> where it.size > 0
 
 Options is cli.Cli { tables as "--tables FILE", command as "COMMAND" }
 Command is cli.Cli
-EvalOptions is cli.Cli { gain as "--gain G" }
-TimeOptions is cli.Cli { budget as "--budget ULP" }
+EvalOptions is cli.Cli { gains as "--gain G" }
+TimeOptions is cli.Cli { budgets as "--budget ULP" }
 
 fn main() -> u8 {
   // No test can see this, since every real setting passes.
@@ -62,7 +63,8 @@ fn main() -> u8 {
     any cli.read<Options> returned options { command == options.command }
   }
 
-  options = cli.read<Options>("sine") catch e { return cli.report(e) }
+  // An option that may be repeated is a List, so that all its values are checked.
+  options = cli.read<Options>("sine", reject_repeats: true) catch e { return cli.report(e) }
   known = load_tables(options.tables?.path()) catch e { return io.report(2, "sine: {e}") }
   run(options.command, known)
 }
@@ -75,7 +77,10 @@ fn run(command: Command, known: Tables) -> u8 {
   // A command gets just the operands and the options that were read, and decides the exit code.
   claim if command is :eval(name, asked, options) and known.setting_named(name) is some(named) {
     any evaluate(chosen, angles, gain) returned code {
-      chosen == named and angles == asked and gain == options.gain and result == code
+      chosen == named
+        and angles == asked
+        and gain == (options.gains.last() else 32_768)
+        and result == code
     }
   }
 
@@ -85,7 +90,7 @@ fn run(command: Command, known: Tables) -> u8 {
 
   claim if command is :time(names, options) and named_or_all(names, known) is some(asked) {
     any time(settings, max_error) returned code {
-      settings == asked and max_error == options.budget and result == code
+      settings == asked and max_error == options.budgets.last() and result == code
     }
   }
 
@@ -96,7 +101,7 @@ fn run(command: Command, known: Tables) -> u8 {
   match command {
     :eval(name, angles, options) => {
       chosen = known.setting_named(name) else return refuse_name("SETTING", known)
-      evaluate(chosen, angles, options.gain)
+      evaluate(chosen, angles, options.gains.last() else scaling.full_scale)
     }
     :check(names) => {
       settings = named_or_all(names, known) else return refuse_name("SETTINGS", known)
@@ -104,7 +109,7 @@ fn run(command: Command, known: Tables) -> u8 {
     }
     :time(names, options) => {
       settings = named_or_all(names, known) else return refuse_name("SETTINGS", known)
-      time(settings, options.budget)
+      time(settings, options.budgets.last())
     }
     :constants(names) => {
       settings = named_or_all(names, known) else return refuse_name("SETTINGS", known)
