@@ -293,6 +293,13 @@ test "an unknown name is refused before anything is printed" with scenarios {
   })
 }
 
+test "the refusal says which name isn't known" with scenarios {
+  with_tool(() => {
+    expect run_with(textbook, "check poly3 tayler5 poly5 poly9").stderr.contains("tayler5")
+    expect run_command("eval cordic17 0").stderr.contains("cordic17")
+  })
+}
+
 test "time shows a table's measured bound, and holds it to the budget" with scenarios {
   with_tool(() => {
     times = """
