@@ -300,6 +300,28 @@ test "the refusal says which name isn't known" with scenarios {
   })
 }
 
+table Name | word: Literal | is_known: Bool {
+  built_in | "poly3"       | true
+  custom   | "taylor5"     | true
+  typo     | "tayler5"     | false
+  too_high | "cordic17"    | false
+  accented | "polý3"       | false
+}
+
+test "every command gives the first unknown name, and no other" (names: List<Name>) with scenarios {
+  first = names.first_where(name => not name.is_known) else return
+  words = names.map(name => name.word).join(" ")
+  commands = ["eval {first.word} 0", "check {words}", "time {words}", "constants {words}"]
+  with_tool(() => {
+    for command in commands {
+      refused = run_with(textbook, command)
+      expect refused.exit_code == 2 and refused.stdout == ""
+      expect Name.all.filter(name => not name.is_known and refused.stderr.contains(name.word))
+        == [first]
+    }
+  })
+}
+
 test "time shows a table's measured bound, and holds it to the budget" with scenarios {
   with_tool(() => {
     times = """
