@@ -69,7 +69,7 @@ since CORDIC only shifts and adds.
     poly7 102943 -42329 5206 -284
 
 If `--gain` or `--budget` is given more than once, the last counts, but every value has to be valid.
-A second `--tables` is refused.
+A second `--tables` is refused. So is a setting that isn't known, and the message names the first.
 
 If you name no settings, `check`, `time` and `constants` cover them all. The exit code is 1 if a
 setting is over its bound or none meets the budget, and 2 for a wrong command line or tables file.

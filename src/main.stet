@@ -84,59 +84,69 @@ fn run(command: Command, known: Tables) -> u8 {
     }
   }
 
-  claim if command is :check(names) and named_or_all(names, known) is some(asked) {
+  claim if command is :check(names) and named_or_all(names, known) is :found(asked) {
     any check(settings) returned code { settings == asked and result == code }
   }
 
-  claim if command is :time(names, options) and named_or_all(names, known) is some(asked) {
+  claim if command is :time(names, options) and named_or_all(names, known) is :found(asked) {
     any time(settings, max_error) returned code {
       settings == asked and max_error == options.budgets.last() and result == code
     }
   }
 
-  claim if command is :constants(names) and named_or_all(names, known) is some(asked) {
+  claim if command is :constants(names) and named_or_all(names, known) is :found(asked) {
     any print_constants(settings) returned code { settings == asked and result == code }
   }
 
   match command {
     :eval(name, angles, options) => {
-      chosen = known.setting_named(name) else return refuse_name("SETTING", known)
+      chosen = known.setting_named(name) else return refuse_name(name, "SETTING", known)
       evaluate(chosen, angles, options.gains.last() else scaling.full_scale)
     }
-    :check(names) => {
-      settings = named_or_all(names, known) else return refuse_name("SETTINGS", known)
-      check(settings)
+    :check(names) => match named_or_all(names, known) {
+      :found(settings) => check(settings)
+      :unknown(name) => refuse_name(name, "SETTINGS", known)
     }
-    :time(names, options) => {
-      settings = named_or_all(names, known) else return refuse_name("SETTINGS", known)
-      time(settings, options.budgets.last())
+    :time(names, options) => match named_or_all(names, known) {
+      :found(settings) => time(settings, options.budgets.last())
+      :unknown(name) => refuse_name(name, "SETTINGS", known)
     }
-    :constants(names) => {
-      settings = named_or_all(names, known) else return refuse_name("SETTINGS", known)
-      print_constants(settings)
+    :constants(names) => match named_or_all(names, known) {
+      :found(settings) => print_constants(settings)
+      :unknown(name) => refuse_name(name, "SETTINGS", known)
     }
   }
 }
 
-// The settings that were named, or every setting if none was. It's none if a name isn't known.
-fn named_or_all(names: [Text], known: Tables) -> List<Setting>? {
-  claim if names.is_empty() { result == some(known.settings()) }
-  claim (result is none) == any name in names { known.setting_named(name) is none }
-  claim if result is some(settings) and not names.is_empty() {
+type Lookup = found(List<Setting>) | unknown(name: Text)
+
+// The settings that were named, or every setting if none was, or the first name that isn't known.
+fn named_or_all(names: [Text], known: Tables) -> Lookup {
+  claim if names.is_empty() { result == :found(known.settings()) }
+  claim match result {
+    :found(_) => every name in names { known.setting_named(name) is not none }
+    :unknown(first) => names.first_where(name => known.setting_named(name) is none) == some(first)
+  }
+
+  claim if result is :found(settings) and not names.is_empty() {
     settings.size == names.size
       and every at in 0..names.size { known.setting_named(names[at]) == some(settings[at]) }
   }
 
-  if names.is_empty() { return known.settings() }
+  if names.is_empty() { return :found(known.settings()) }
   var settings = List<Setting>()
-  for name in names { settings.push(try known.setting_named(name)) }
-  settings
+  for name in names {
+    chosen = known.setting_named(name) else return :unknown(name)
+    settings.push(chosen)
+  }
+
+  :found(settings)
 }
 
-fn refuse_name(operand: Literal, known: Tables) -> u8 {
-  built_in: LogLine = "{operand} has to be one of cordic1 to cordic16, poly3, poly5 and poly7"
-  message: LogLine = if known.is_empty() { built_in } else { "{built_in}, or a table's name" }
-  cli.report(cli.invalid("sine", message))
+fn refuse_name(name: Str, operand: Literal, known: Tables) -> u8 {
+  built_in: LogLine = "one of cordic1 to cordic16, poly3, poly5 and poly7"
+  choices: LogLine = if known.is_empty() { built_in } else { "{built_in}, or a table's name" }
+  cli.report(cli.invalid("sine", "unknown setting {name}: {operand} has to be {choices}"))
 }
 
 fn evaluate(chosen: Setting, angles: [Angle], gain: Gain) -> u8 {

@@ -24,8 +24,9 @@ fn refusal(message: Str) -> CommandResult {
 
 test "a wrong setting or angle is refused before anything is printed" with scenarios {
   with_tool(() => {
-    expect run_command("eval cordic17 0")
-      == refusal("SETTING has to be one of cordic1 to cordic16, poly3, poly5 and poly7")
+    expect run_command("eval cordic17 0") == refusal(
+      "unknown setting cordic17: SETTING has to be one of cordic1 to cordic16, poly3, poly5 and poly7"
+    )
     expect run_command("eval poly7 0 65536") == refusal("ANGLES must be from 0 to 65535")
     expect run_command("eval poly7 -1") == refusal("ANGLES must be from 0 to 65535")
     expect run_command("eval poly7")
@@ -274,6 +275,15 @@ test "a comment may end as a Windows line does" with scenarios {
   })
 }
 
+test "a fault in the tables file is reported ahead of an unknown name" with scenarios {
+  with_tool(() => {
+    stderr = "sine: line 1: {tables.Problem.bad_count.message}\n"
+    for command in ["eval typo 0", "check typo", "time typo", "constants typo"] {
+      expect run_with("mine", command) == CommandResult { exit_code: 2, stderr }
+    }
+  })
+}
+
 test "an unreadable tables file is refused" with scenarios {
   with_tool(() => {
     expect run_command("eval poly7 0 --tables absent.txt")
@@ -284,11 +294,13 @@ test "an unreadable tables file is refused" with scenarios {
 test "an unknown name is refused before anything is printed" with scenarios {
   with_tool(() => {
     choices = "has to be one of cordic1 to cordic16, poly3, poly5 and poly7"
-    expect run_with("mine 1", "eval Mine 0") == refusal("SETTING {choices}, or a table's name")
+    expect run_with("mine 1", "eval Mine 0")
+      == refusal("unknown setting Mine: SETTING {choices}, or a table's name")
     for command in ["check", "time", "constants"] {
-      expect run_command("{command} poly3 mine") == refusal("SETTINGS {choices}")
+      expect run_command("{command} poly3 mine")
+        == refusal("unknown setting mine: SETTINGS {choices}")
       expect run_with("mine 1", "{command} mine Mine")
-        == refusal("SETTINGS {choices}, or a table's name")
+        == refusal("unknown setting Mine: SETTINGS {choices}, or a table's name")
     }
   })
 }
