@@ -25,6 +25,9 @@
 12. Raising the gain never moves a result closer to zero.
 13. Apart from noise, a setting gets the same time wherever I list it, and whatever I list with it.
 14. Every table that I supply is either available as a setting, or the command is refused.
+15. At any gain, my error is at most the setting's bound plus 1 up to a gain of 32768, and twice the
+    bound plus 1 above that. It's measured against the true value times the gain, rounded and then
+    saturated.
 
 ## Other rules
 - CORDIC takes at most 16 iterations, since those already reach the least possible bound.

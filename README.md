@@ -38,6 +38,11 @@ still saturate, so a gain over 32768 can flatten the wave's peaks.
 
 Only `eval` takes a gain. Bounds, times and constants are those of the wave at full scale.
 
+A gain can add to the error, which is then measured against the true value times the gain, rounded
+and then saturated. Up to a gain of 32768, the error is at most the setting's bound plus 1. Above
+that, it's at most twice the bound plus 1. So `eval cordic16 634 --gain 32767` gives a sine of 1992
+where the true value is 1990.48, which is 2 ULP off against a bound of 1.
+
 `check` compares all 65,536 angles with a double-precision reference, and prints the worst errors
 and the first angles that have them.
 
@@ -165,6 +170,8 @@ a signed 32-bit integer.
   saturated. That's just what the step for a port gives.
 - A gain of 32768 changes nothing, and a gain of 0 gives 0. Raising the gain never moves a result
   closer to zero.
+- At every angle and setting, the error is at most the bound plus 1 up to a gain of 32768, and twice
+  the bound plus 1 above that. That holds for any true value within half a unit of the reference.
 - Adding half a turn still exactly negates a polynomial's sine and cosine.
 
 The kernels and the gain never overflow, panic or loop forever, and the compiler checks that they
@@ -203,6 +210,7 @@ never allocate or free.
 ## What's tested
 - The error bounds again, on the built program's output for every angle, against awk's sine and
   cosine. That covers every built-in setting and six tables, two of them at the limits.
+- The limits on the error at a gain, in the same way, for five settings at five gains.
 - That a port to awk, made from the steps above and the printed constants, matches `eval` at every
   angle of those settings, and that its coordinates and products fit in 32 bits. For three of them,
   it also matches at gains of 16384 and 65535.

@@ -106,8 +106,8 @@ fn Worst.record(edit self, angle: Angle, error: Int) {
 }
 
 // The reference. The claims take it as given, so test/run.sh works the errors out without it.
-fn true_sin(angle: Angle) -> Int { rounded(radians(angle).sin()) }
-fn true_cos(angle: Angle) -> Int { rounded(radians(angle).cos()) }
+pub fn true_sin(angle: Angle) -> Int { rounded(radians(angle).sin()) }
+pub fn true_cos(angle: Angle) -> Int { rounded(radians(angle).cos()) }
 
 fn radians(angle: Angle) -> F64 { F64(angle) * tau / F64(fixed.full_turn) }
 

@@ -400,6 +400,13 @@ test "half a turn negates a polynomial, even where a gain gives an exact half" w
   })
 }
 
+test "a gain can take a result past the bound, even as it turns the wave down" with scenarios {
+  with_tool(() => {
+    // The true sine at this gain is 1990.48, and the bound is 1.
+    expect run_command("eval cordic16 634 --gain 32767").stdout.starts_with("634 1992 ")
+  })
+}
+
 test "a gain of 0 gives only zeros" with scenarios {
   with_tool(() => {
     expect run_command("eval poly3 0 12345 32768 49152 --gain 0")
