@@ -15,7 +15,8 @@ That isn't saturated, so 32767 for the sine of a quarter turn is an error of 1.
 | `poly3`, `poly5`, `poly7` | The minimax polynomial of that degree | 148, 3, 1 |
 
 Exact zeros and a wave that never dips aren't promised. Within their bounds, `cordic16` gives -1 for
-the sine of 0, and a polynomial may step backward where the true sine rises.
+the sine of 0, and both polynomials and CORDIC may step backward where the true sine rises. CORDIC's
+step can be larger than its bound: from angle 65535 to 0, `cordic12`'s sine goes from 10 to -10.
 
 ## Running it
 Build it with `stet build -o tmp/sine`. `eval` prints each angle with its sine and cosine.

@@ -18,6 +18,13 @@ test "eval uses the chosen setting" with scenarios {
   })
 }
 
+test "CORDIC can step backward by more than its bound, as README.md warns" with scenarios {
+  with_tool(() => {
+    expect run_command("eval cordic12 65535 0")
+      == CommandResult { stdout: "65535 10 32767\n0 -10 32767\n" }
+  })
+}
+
 fn refusal(message: Str) -> CommandResult {
   CommandResult { exit_code: 2, stderr: "sine: {message} (see --help)\n" }
 }
