@@ -47,10 +47,6 @@ proof fn gain_adds_little(value: Int, reference: Int, gain: Gain, bound: Int) {
   require -bound <= value - reference <= bound
 
   claim is_within_at_gain(porting.with_gain(value, gain), reference, gain, bound)
-
-  prove -bound * gain <= value * gain - reference * gain <= bound * gain
-  prove bound * gain <= bound * 65_535
-  prove if gain <= 32_768 { bound * gain <= bound * 32_768 }
 }
 
 // The prover sees a constant's value, but not the code that made it. This type links the two.
