@@ -1,10 +1,10 @@
 # Notes
 
 ## Open questions about the spec
-- **Should a gain over 32768 saturate?** The ticket only says to multiply and round, which could
-  give up to 65533. That would break rule 2, so we saturate, and the wave's peaks are flattened.
-- **Which way does a gain round an exact half?** The ticket doesn't say. We round it away from zero,
-  as we do a coefficient. Always rounding it up would break rule 3.
+- **Should other line breaks in a comment be refused, as a lone carriage return is?** Some editors
+  start a new line at a form feed, U+0085 or U+2028. Only a line feed ends a line here, so a table
+  after one of those in a comment is part of the comment. We allow them, since a comment may be in
+  any encoding, and their bytes are ordinary text in some.
 
 ## Rules that must always hold
 1. At every angle, my sine and cosine at full scale are within the setting's stated bound of the

@@ -186,6 +186,7 @@ never allocate or free.
 
 **The commands,** once the command line has been read and the settings have been found:
 - `eval` prints a line for each angle, in order, with the setting's sine and cosine at the gain.
+- The last `--gain` or `--budget` is the one that's used, and no `--gain` means 32768.
 - `check`, `time` and `constants` are each given the named settings, or all of them if you name
   none.
 - `check` finds each setting's worst errors, and the first angles that have them. It exits with 0
@@ -197,7 +198,7 @@ never allocate or free.
   is picked whenever any qualifies, and the exit code is 1 just when none does.
 
 **Where the proofs stop.** These are only tested:
-- Reading the command line, including that no `--gain` means 32768.
+- Reading the command line, including refusing a second `--tables` or any wrong value.
 - The rest of reading a tables file, including turning a coefficient's text into a number, and
   accepting every good line.
 - That a setting's name finds the right kernel and coefficients, and the order of the settings when
@@ -229,4 +230,5 @@ never allocate or free.
   the first and last of five copies of a table are within 5%, and that the pick agrees with the
   printed times. No test checks how accurate a real time is.
 - The command line and the printed tables, including that times are in nanoseconds and what `check`
-  says of a setting that's over its bound. That also covers which gains and commands are refused.
+  says of a setting that's over its bound. That also covers which gains and commands are refused,
+  repeated options, and that the first unknown setting is named.
