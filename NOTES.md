@@ -1,6 +1,10 @@
 # Notes
 
 ## Open questions about the spec
+- **Does 1% count as noise in rule 13?** On the machine that we tried, `cordic9` is timed about 1%
+  faster beside a very cheap setting such as `poly7`, in either order, while repeated runs differ by
+  3% or more. We count that as noise. Timing the settings one after another removes it, but then
+  copies of a table often differ by over 3% within a run, which would harm the pick more.
 - **Should other line breaks in a comment be refused, as a lone carriage return is?** Some editors
   start a new line at a form feed, U+0085 or U+2028. Only a line feed ends a line here, so a table
   after one of those in a comment is part of the comment. We allow them, since a comment may be in
