@@ -141,6 +141,22 @@ test "check measures a table's bound" with scenarios {
   })
 }
 
+test "check has a row each time a setting is named, and passes even the worst table"
+    with scenarios {
+  with_tool(() => {
+    contents = "zero 0\nbackward -131071/65536 -65535/65536\n"
+    stdout = """
+      setting   bound  sin error     at  cos error  at  result
+      poly7         1          1    394          1   0  ok
+      zero      32768      32768  16327      32768   0  ok
+      backward  65535      65535  16327      65535   0  ok
+      poly7         1          1    394          1   0  ok
+
+      """
+    expect run_with(contents, "check poly7 zero backward poly7") == CommandResult { stdout }
+  })
+}
+
 test "eval takes a table's name" with scenarios {
   with_tool(() => {
     stdout = """
@@ -208,6 +224,46 @@ test "constants prints a table's rounded coefficients" with scenarios {
   })
 }
 
+test "with no settings named, constants covers the built-in ones and then the file's"
+    with scenarios {
+  with_tool(() => {
+    contents = "\u{feff}zed 1. -.5 0 0#zeros are kept\n# one comment\u{c}hidden 1\ncordic17 +3/2\nPoly5 1.57 -0.64 0.07"
+    stdout = """
+      cordic1 379625062 536870912
+      cordic2 339546978 536870912 316933406
+      cordic3 329408954 536870912 316933406 167458907
+      cordic4 326865218 536870912 316933406 167458907 85004756
+      cordic5 326228674 536870912 316933406 167458907 85004756 42667331
+      cordic6 326069499 536870912 316933406 167458907 85004756 42667331 21354465
+      cordic7 326029703 536870912 316933406 167458907 85004756 42667331 21354465 10679838
+      cordic8 326019753 536870912 316933406 167458907 85004756 42667331 21354465 10679838 5340245
+      cordic9 326017266 536870912 316933406 167458907 85004756 42667331 21354465 10679838 5340245 2670163
+      cordic10 326016644 536870912 316933406 167458907 85004756 42667331 21354465 10679838 5340245 2670163 1335087
+      cordic11 326016489 536870912 316933406 167458907 85004756 42667331 21354465 10679838 5340245 2670163 1335087 667544
+      cordic12 326016450 536870912 316933406 167458907 85004756 42667331 21354465 10679838 5340245 2670163 1335087 667544 333772
+      cordic13 326016440 536870912 316933406 167458907 85004756 42667331 21354465 10679838 5340245 2670163 1335087 667544 333772 166886
+      cordic14 326016438 536870912 316933406 167458907 85004756 42667331 21354465 10679838 5340245 2670163 1335087 667544 333772 166886 83443
+      cordic15 326016437 536870912 316933406 167458907 85004756 42667331 21354465 10679838 5340245 2670163 1335087 667544 333772 166886 83443 41722
+      cordic16 326016437 536870912 316933406 167458907 85004756 42667331 21354465 10679838 5340245 2670163 1335087 667544 333772 166886 83443 41722 20861
+      poly3 101454 -36212
+      poly5 102912 -42082 4709
+      poly7 102943 -42329 5206 -284
+      zed 65536 -32768 0 0
+      cordic17 98304
+      Poly5 102892 -41943 4588
+
+      """
+    expect run_with(contents, "constants") == CommandResult { stdout }
+  })
+}
+
+test "an empty tables file leaves the built-in settings" with scenarios {
+  with_tool(() => {
+    expect run_with("", "constants cordic2 poly3")
+      == CommandResult { stdout: "cordic2 339546978 536870912 316933406\npoly3 101454 -36212\n" }
+  })
+}
+
 test "a table at the limits saturates, and doesn't wrap" with scenarios {
   with_tool(() => {
     contents = "low -131071/65536 -0.5 -32767/65536\n"
@@ -245,6 +301,25 @@ test "a table can have any mix of signs" with scenarios {
 
       """
     expect run_with(contents, "eval mixed 0 1 2 4097 9001 12345 16384 32769 45113")
+      == CommandResult { stdout }
+  })
+}
+
+test "--tables can come before the command" with scenarios {
+  with_tool(() => {
+    write_file("tables.txt", "wavy -20000/65536 30000/65536 -20000/65536 -5000/65536 10535/65536\n")
+    stdout = """
+      0 0 -2233
+      3 -2 -2236
+      6000 -2993 -3557
+      38768 2993 3557
+      15000 -3045 -836
+      47768 3045 836
+      16384 -2233 0
+      65535 1 -2234
+
+      """
+    expect run_command("--tables tables.txt eval wavy 0 3 6000 38768 15000 47768 16384 65535")
       == CommandResult { stdout }
   })
 }
@@ -288,6 +363,9 @@ test "a fault in the tables file is reported ahead of an unknown name" with scen
     for command in ["eval typo 0", "check typo", "time typo", "constants typo"] {
       expect run_with("mine", command) == CommandResult { exit_code: 2, stderr }
     }
+
+    expect run_with("mine 1.5 -0.5\n\nmine 1\n", "time typo")
+      == CommandResult { exit_code: 2, stderr: "sine: line 3: an earlier table has that name\n" }
   })
 }
 
@@ -307,6 +385,8 @@ test "an unknown name is refused before anything is printed" with scenarios {
       expect run_command("{command} poly3 mine")
         == refusal("unknown setting mine: SETTINGS {choices}")
       expect run_with("mine 1", "{command} mine Mine")
+        == refusal("unknown setting Mine: SETTINGS {choices}, or a table's name")
+      expect run_with("mine 1.5 -0.5\n", "{command} mine Mine poly9")
         == refusal("unknown setting Mine: SETTINGS {choices}, or a table's name")
     }
   })
@@ -397,6 +477,20 @@ test "a gain saturates the peaks that it pushes past the ends" with scenarios {
   with_tool(() => {
     expect run_command("eval poly7 8192 16384 32768 --gain 37837")
       == CommandResult { stdout: "8192 26755 26755\n16384 32767 0\n32768 0 -32767\n" }
+
+    stdout = """
+      1 5 32767
+      32769 -5 -32767
+      5461 24575 32767
+      38229 -24575 -32767
+      7609 32760 32767
+      7612 32767 32767
+      16384 32767 0
+      49152 -32767 0
+
+      """
+    expect run_command("eval poly7 1 32769 5461 38229 7609 7612 16384 49152 --gain 49152")
+      == CommandResult { stdout }
   })
 }
 

@@ -24,6 +24,11 @@ test "files from Windows work" {
   expect listed(concat(["a 1 # x", [0xb3], "\r\n"])) == "a 65536"  // That's ³ in Latin-1.
 }
 
+test "no other kind of line break ends a comment" {
+  line_break = each("\u{c}", "\u{85}", "\u{2028}")
+  expect listed("a 1 # note{line_break}b 1\nc 1") == "a 65536; c 65536"
+}
+
 test "a name only has to differ from the others, if only by case" {
   expect listed("a 0\nA 0\nPoly5 0\npoly9 0\ncordic17 0\ncordic01 0\nz-9_ 0")
     == "a 0; A 0; Poly5 0; poly9 0; cordic17 0; cordic01 0; z-9_ 0"
