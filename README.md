@@ -110,7 +110,7 @@ its order. A table's stated bound is measured: it's the worst error in sine or c
 angles.
 
 A table's time leaves out reading and measuring it. But its coefficients aren't compiled in, as the
-built-in ones are, so a copy of a built-in table takes up to about half as long again as the
+built-in ones are, so a copy of a minimax polynomial takes up to about half as long again as the
 original. A table whose `sum` (see below) changes sign within a quadrant is slower still.
 
 ## Porting a setting

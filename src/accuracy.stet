@@ -4,19 +4,19 @@ import math { tau }
 import ./fixed { Angle, SinCos }
 import ./setting { Setting }
 
-// Each bound is tight: some angle's error reaches it. That of a user's table is measured at each
+// Each bound is tight: some angle's error reaches it. A table's is measured at each
 // call, which takes a few milliseconds, so a command pays only for the bounds that it uses.
 pub fn stated_bound(chosen: Setting) -> Int {
-  claim if chosen is :custom(_, _) {
+  claim if chosen is :table(_, _) {
     stays_within(chosen, result) and not stays_within(chosen, result - 1)
   }
 
   match chosen {
     :cordic(iterations) => cordic_bounds[iterations - 1]
-    :polynomial(:cubic) => 148
-    :polynomial(:quintic) => 3
-    :polynomial(:septic) => 1
-    :custom(_, _) => measure_setting(chosen).worst_error()
+    :minimax(:cubic) => 148
+    :minimax(:quintic) => 3
+    :minimax(:septic) => 1
+    :table(_, _) => measure_setting(chosen).worst_error()
   }
 }
 
@@ -71,9 +71,9 @@ pub fn check(chosen: Setting) -> Check {
   Check { setting: chosen, measurement: measure_setting(chosen) }
 }
 
-// The setting's stated bound, without measuring a user's table again.
+// The setting's stated bound, without measuring a table again.
 pub fn Check.bound(self) -> Int {
-  if @setting is :custom(_, _) { @measurement.worst_error() } else { stated_bound(@setting) }
+  if @setting is :table(_, _) { @measurement.worst_error() } else { stated_bound(@setting) }
 }
 
 pub fn Check.has_passed(self) -> Bool { @measurement.is_within(@bound()) }

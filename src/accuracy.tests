@@ -9,7 +9,7 @@ test "each setting's worst errors, over every angle, are just its stated bound" 
 
 const readme: Str = embed "../README.md"
 
-test "README.md's table gives the stated bounds" {
+test "README.md lists the stated bounds" {
   rows = readme.lines().filter(line => line.starts_with("| `"))
   listed = rows.map(row => row.trim_suffix(" |").cut_last('|').1 else "")
   expect listed.join(",").trim()
@@ -39,7 +39,7 @@ test rounded {
 
 test "an error at a single angle is found, even at the first or the last" {
   measurement = measure(angle => {
-    var value = polynomial.sin_cos(angle, :septic)
+    var value = polynomial.minimax_sin_cos(angle, :septic)
     if angle == 65_535 { value.sin = -10 }  // It should be -3.
     if angle == 0 { value.cos = -32_767 }
     value
@@ -57,7 +57,7 @@ test "the sine and the cosine both have to be within the bound" {
 }
 
 fn table_bound(coefficients: polynomial.Coefficients) -> Int {
-  chosen = Setting.custom("mine", coefficients)
+  chosen = Setting.table("mine", coefficients)
   checked = check(chosen)
   expect checked.has_passed() and checked.bound() == stated_bound(chosen)
   checked.bound()

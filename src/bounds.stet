@@ -8,7 +8,7 @@ import ./scaling { Gain }
 import ./setting { Setting }
 
 pub proof fn stated_bound_holds(chosen: Setting) {
-  require chosen is not :custom(_, _)
+  require chosen is not :table(_, _)
 
   claim stays_within(chosen, stated_bound(chosen))
 

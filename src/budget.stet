@@ -27,7 +27,7 @@ pub fn cheapest(times: [Timed], budget: Budget) -> Timed? {
 
   // Whatever bounds are stated, the pick is never less accurate than the user asked for.
   claim if result is some(pick) { stays_within(pick.setting, budget) } by {
-    if result is some(pick) and pick.setting is not :custom(_, _) {
+    if result is some(pick) and pick.setting is not :table(_, _) {
       bounds.stated_bound_holds(pick.setting)
     }
   }

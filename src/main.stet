@@ -8,15 +8,15 @@ import ./fixed { Angle }
 import ./polynomial
 import ./report
 import ./scaling { Gain }
-import ./setting { Setting }
+import ./setting { Setting, Tables }
 import ./speed
-import ./tables { Tables }
+import ./tables_file
 
 // The kernels' rules are proved of `Setting.sin_cos`, so no command may go around it.
 claim never uses cordic.sin_cos except [Setting.sin_cos]
 claim never uses cordic.plain_sin_cos
-claim never uses polynomial.sin_cos except [Setting.sin_cos]
-claim never uses polynomial.custom_sin_cos except [Setting.sin_cos]
+claim never uses polynomial.minimax_sin_cos except [Setting.sin_cos]
+claim never uses polynomial.table_sin_cos except [Setting.sin_cos]
 
 // Computes Q1.15 sines and cosines of angles from 0 to 65535, which is just short of a turn.
 // A setting is cordic1 to cordic16, for that many iterations, or poly3, poly5 or poly7, for the
@@ -56,7 +56,7 @@ fn main() -> u8 {
   // The command that was read gets the tables that were loaded, and decides the exit code.
   claim after cli.read<Options> returned _ { load_tables called }
   claim after load_tables returned loaded {
-    any run(_, known) returned code { identical(known, loaded) and result == code }
+    any run(_, tables) returned code { identical(tables, loaded) and result == code }
   }
 
   claim before run(command, _) {
@@ -65,17 +65,17 @@ fn main() -> u8 {
 
   // An option that may be repeated is a List, so that all its values are checked.
   options = cli.read<Options>("sine", reject_repeats: true) catch e { return cli.report(e) }
-  known = load_tables(options.tables?.path()) catch e { return io.report(2, "sine: {e}") }
-  run(options.command, known)
+  tables = load_tables(options.tables?.path()) catch e { return io.report(2, "sine: {e}") }
+  run(options.command, tables)
 }
 
 fn load_tables(file: Path?) -> Tables {
-  if file is some(path) { tables.load(path) } else { Tables.new() }
+  if file is some(path) { tables_file.load(path) } else { Tables() }
 }
 
-fn run(command: Command, known: Tables) -> u8 {
+fn run(command: Command, tables: Tables) -> u8 {
   // A command gets just the operands and the options that were read, and decides the exit code.
-  claim if command is :eval(name, asked, options) and known.setting_named(name) is some(named) {
+  claim if command is :eval(name, asked, options) and setting.named(name, tables) is some(named) {
     any evaluate(chosen, angles, gain) returned code {
       chosen == named
         and angles == asked
@@ -84,36 +84,36 @@ fn run(command: Command, known: Tables) -> u8 {
     }
   }
 
-  claim if command is :check(names) and named_or_all(names, known) is :found(asked) {
+  claim if command is :check(names) and named_or_all(names, tables) is :found(asked) {
     any check(settings) returned code { settings == asked and result == code }
   }
 
-  claim if command is :time(names, options) and named_or_all(names, known) is :found(asked) {
+  claim if command is :time(names, options) and named_or_all(names, tables) is :found(asked) {
     any time(settings, max_error) returned code {
       settings == asked and max_error == options.budgets.last() and result == code
     }
   }
 
-  claim if command is :constants(names) and named_or_all(names, known) is :found(asked) {
+  claim if command is :constants(names) and named_or_all(names, tables) is :found(asked) {
     any print_constants(settings) returned code { settings == asked and result == code }
   }
 
   match command {
     :eval(name, angles, options) => {
-      chosen = known.setting_named(name) else return refuse_name(name, "SETTING", known)
+      chosen = setting.named(name, tables) else return refuse_name(name, "SETTING", tables)
       evaluate(chosen, angles, options.gains.last() else scaling.full_scale)
     }
-    :check(names) => match named_or_all(names, known) {
+    :check(names) => match named_or_all(names, tables) {
       :found(settings) => check(settings)
-      :unknown(name) => refuse_name(name, "SETTINGS", known)
+      :unknown(name) => refuse_name(name, "SETTINGS", tables)
     }
-    :time(names, options) => match named_or_all(names, known) {
+    :time(names, options) => match named_or_all(names, tables) {
       :found(settings) => time(settings, options.budgets.last())
-      :unknown(name) => refuse_name(name, "SETTINGS", known)
+      :unknown(name) => refuse_name(name, "SETTINGS", tables)
     }
-    :constants(names) => match named_or_all(names, known) {
+    :constants(names) => match named_or_all(names, tables) {
       :found(settings) => print_constants(settings)
-      :unknown(name) => refuse_name(name, "SETTINGS", known)
+      :unknown(name) => refuse_name(name, "SETTINGS", tables)
     }
   }
 }
@@ -121,31 +121,31 @@ fn run(command: Command, known: Tables) -> u8 {
 type Lookup = found(List<Setting>) | unknown(name: Text)
 
 // The settings that were named, or every setting if none was, or the first name that isn't known.
-fn named_or_all(names: [Text], known: Tables) -> Lookup {
-  claim if names.is_empty() { result == :found(known.settings()) }
+fn named_or_all(names: [Text], tables: Tables) -> Lookup {
+  claim if names.is_empty() { result == :found(setting.all(tables)) }
   claim match result {
-    :found(_) => every name in names { known.setting_named(name) is not none }
-    :unknown(first) => names.first_where(name => known.setting_named(name) is none) == some(first)
+    :found(_) => every name in names { setting.named(name, tables) is not none }
+    :unknown(first) => names.first_where(name => setting.named(name, tables) is none) == some(first)
   }
 
   claim if result is :found(settings) and not names.is_empty() {
     settings.size == names.size
-      and every at in 0..names.size { known.setting_named(names[at]) == some(settings[at]) }
+      and every at in 0..names.size { setting.named(names[at], tables) == some(settings[at]) }
   }
 
-  if names.is_empty() { return :found(known.settings()) }
+  if names.is_empty() { return :found(setting.all(tables)) }
   var settings = List<Setting>()
   for name in names {
-    chosen = known.setting_named(name) else return :unknown(name)
+    chosen = setting.named(name, tables) else return :unknown(name)
     settings.push(chosen)
   }
 
   :found(settings)
 }
 
-fn refuse_name(name: Str, operand: Literal, known: Tables) -> u8 {
+fn refuse_name(name: Str, operand: Literal, tables: Tables) -> u8 {
   built_in: LogLine = "one of cordic1 to cordic16, poly3, poly5 and poly7"
-  choices: LogLine = if known.is_empty() { built_in } else { "{built_in}, or a table's name" }
+  choices: LogLine = if tables.is_empty() { built_in } else { "{built_in}, or a table's name" }
   cli.report(cli.invalid("sine", "unknown setting {name}: {operand} has to be {choices}"))
 }
 
@@ -185,15 +185,15 @@ fn check(settings: [Setting]) -> u8 {
 fn report_checks(checks: [Check]) -> u8 {
   claim result == if (any one in checks { not one.has_passed() }) { 1 } else { 0 }
 
-  Console.print(report.checks_table(checks).trim_end())
+  Console.print(report.format_checks(checks).trim_end())
   if checks.all(one => one.has_passed()) { return 0 }
   io.report(1, "sine: a setting is over its stated bound")
 }
 
 fn time(settings: [Setting], max_error: Budget?) -> u8 {
-  // The table and the pick come from one timing of these settings, and from the user's budget.
+  // The rows and the pick come from one timing of these settings, and from the user's budget.
   claim speed.time.calls.size == 1
-  claim before report.times_table(shown) { speed.time(settings) returned shown }
+  claim before report.format_times(shown) { speed.time(settings) returned shown }
   claim before report.recommendation(pick, limit) {
     max_error == limit and any speed.time returned times { budget.cheapest(times, limit) == pick }
   }
@@ -210,7 +210,7 @@ fn time(settings: [Setting], max_error: Budget?) -> u8 {
   claim if max_error is none { result == 0 }
 
   times = speed.time(settings)
-  Console.print(report.times_table(times).trim_end())
+  Console.print(report.format_times(times).trim_end())
 
   limit = max_error else return 0
   pick = budget.cheapest(times, limit)

@@ -55,7 +55,7 @@ test "check reports the worst errors of the named settings, or of them all" with
 }
 
 test "check fails if one setting is over its bound, wherever it's listed" {
-  passing = Check { setting: :polynomial(:quintic), measurement: Measurement {} }
+  passing = Check { setting: :minimax(:quintic), measurement: Measurement {} }
   var checks = [passing; 3]
   expect report_checks(checks) == 0
   expect Log.line never called
@@ -327,7 +327,7 @@ test "--tables can come before the command" with scenarios {
 test "every command refuses a bad line, even if its table isn't used" with scenarios {
   with_tool(() => {
     contents = "good 1.5 -0.5\n# The next one rounds to 0.5 and 0.5.\nwide 1.5 -0.5 0.499995\n"
-    stderr = "sine: line 3: {tables.Problem.too_large.message}\n"
+    stderr = "sine: line 3: {tables_file.Problem.too_large.message}\n"
     for command in ["eval good 0", "eval wide 0", "check poly3", "time good", "constants"] {
       expect run_with(contents, command) == CommandResult { exit_code: 2, stderr }
     }
@@ -359,7 +359,7 @@ test "a comment may end as a Windows line does" with scenarios {
 
 test "a fault in the tables file is reported ahead of an unknown name" with scenarios {
   with_tool(() => {
-    stderr = "sine: line 1: {tables.Problem.bad_count.message}\n"
+    stderr = "sine: line 1: {tables_file.Problem.bad_count.message}\n"
     for command in ["eval typo 0", "check typo", "time typo", "constants typo"] {
       expect run_with("mine", command) == CommandResult { exit_code: 2, stderr }
     }
@@ -401,7 +401,7 @@ test "the refusal says which name isn't known" with scenarios {
 
 table Name | word: Literal | is_known: Bool {
   built_in | "poly3"       | true
-  custom   | "taylor5"     | true
+  in_file  | "taylor5"     | true
   typo     | "tayler5"     | false
   too_high | "cordic17"    | false
   accented | "polý3"       | false

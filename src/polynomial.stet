@@ -1,11 +1,11 @@
-// Sine and cosine by a polynomial, in 32-bit integers. It's a built-in minimax one, or the user's.
+// Sine and cosine by a polynomial, in 32-bit integers. It's a minimax one, or a user's table.
 import ./fixed { Angle, Offset, Q15, SinCos, quarter_turn }
 import ./porting
 
-pub table Table | degree: Int {
-  cubic         | 3
-  quintic       | 5
-  septic        | 7
+pub table Minimax | degree: Int {
+  cubic           | 3
+  quintic         | 5
+  septic          | 7
 }
 
 // The coefficients of x, x^3, x^5 and x^7, in Q16. The Remez algorithm chose them to make the worst
@@ -15,32 +15,38 @@ const cubic: [u32; 2] = [101_454, 36_212]
 const quintic: [u32; 3] = [102_912, 42_082, 4709]
 const septic: [u32; 4] = [102_943, 42_329, 5206, 284]
 
-pub fn sin_cos(angle: Angle, table: Table) -> SinCos {
-  claim result == custom_sin_cos(angle, table.coefficients())
+pub fn minimax_sin_cos(angle: Angle, minimax: Minimax) -> SinCos {
+  claim result == table_sin_cos(angle, minimax.coefficients())
   claim never allocates
   claim never frees
   claim never panics
   claim terminates
 
   offset = fixed.offset_in_quadrant(angle)
-  first = SinCos { sin: sine(offset, table), cos: sine(quarter_turn - offset, table) }
+  first = SinCos {
+    sin: minimax_sine(offset, minimax),
+    cos: minimax_sine(quarter_turn - offset, minimax),
+  }
+
   fixed.rotate_to_quadrant(angle, first)
 }
 
 // The sum wraps, as angles do.
-pub proof fn half_a_turn_negates(angle: Angle, table: Table) {
-  claim sin_cos(angle +% fixed.half_turn, table).sin == -sin_cos(angle, table).sin
-  claim sin_cos(angle +% fixed.half_turn, table).cos == -sin_cos(angle, table).cos
+pub proof fn half_a_turn_negates(angle: Angle, minimax: Minimax) {
+  claim minimax_sin_cos(angle +% fixed.half_turn, minimax).sin
+    == -minimax_sin_cos(angle, minimax).sin
+  claim minimax_sin_cos(angle +% fixed.half_turn, minimax).cos
+    == -minimax_sin_cos(angle, minimax).cos
 }
 
 // Evaluates the polynomial by Horner's rule. An offset is x in Q14, and the square and the sum are
 // in Q16. Keeping the square in Q15 would add a unit to the worst error.
-inline fn sine(offset: Offset, table: Table) -> Q15 {
-  claim result == custom_sine(offset, table.coefficients())
+inline fn minimax_sine(offset: Offset, minimax: Minimax) -> Q15 {
+  claim result == table_sine(offset, minimax.coefficients())
 
   x = u32(offset)
   square = (x * x) >> 12
-  sum = match table {
+  sum = match minimax {
     :cubic => cubic[0] - times(square, cubic[1])
     :quintic => quintic[0] - times(square, quintic[1] - times(square, quintic[2]))
     :septic => {
@@ -75,8 +81,8 @@ fn magnitude_at(k: [Coefficient], at: Size) -> u32 {
   if at < k.size { k[at].abs() } else { 0 }
 }
 
-// A built-in table's coefficients, with their signs.
-pub fn Table.coefficients(self) -> Coefficients {
+// A minimax polynomial's coefficients, with their signs.
+pub fn Minimax.coefficients(self) -> Coefficients {
   match self {
     :cubic => [i32(cubic[0]), -i32(cubic[1])]
     :quintic => [i32(quintic[0]), -i32(quintic[1]), i32(quintic[2])]
@@ -84,9 +90,9 @@ pub fn Table.coefficients(self) -> Coefficients {
   }
 }
 
-// The same steps, for any mix of signs. The built-in tables don't use this, since finding the signs
-// as it runs would slow them.
-pub fn custom_sin_cos(angle: Angle, coefficients: Coefficients) -> SinCos {
+// The same steps, for any mix of signs. The minimax polynomials don't use this, since finding the
+// signs as it runs would slow them.
+pub fn table_sin_cos(angle: Angle, coefficients: Coefficients) -> SinCos {
   claim porting.is_polynomial_result(result, coefficients, angle)
   claim never allocates
   claim never frees
@@ -94,13 +100,13 @@ pub fn custom_sin_cos(angle: Angle, coefficients: Coefficients) -> SinCos {
   claim terminates
 
   offset = fixed.offset_in_quadrant(angle)
-  sin = custom_sine(offset, coefficients)
-  cos = custom_sine(quarter_turn - offset, coefficients)
+  sin = table_sine(offset, coefficients)
+  cos = table_sine(quarter_turn - offset, coefficients)
   fixed.rotate_to_quadrant(angle, SinCos { sin, cos })
 }
 
-// It's unrolled, as the built-in tables are, so that a table's time is closer to theirs.
-inline fn custom_sine(offset: Offset, k: Coefficients) -> Q15 {
+// It's unrolled, as the minimax polynomials are, so that a table's time is closer to theirs.
+inline fn table_sine(offset: Offset, k: Coefficients) -> Q15 {
   claim result == porting.sine(k, offset)
 
   x = u32(offset)

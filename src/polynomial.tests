@@ -1,32 +1,32 @@
 import math { pi }
 
 test "the axes are exact, and their ends saturate" {
-  table = each(Table.quintic, Table.septic)
-  expect sin_cos(0, table) == SinCos { sin: 0, cos: 32_767 }
-  expect sin_cos(16_384, table) == SinCos { sin: 32_767, cos: 0 }
-  expect sin_cos(32_768, table) == SinCos { sin: 0, cos: -32_767 }
-  expect sin_cos(49_152, table) == SinCos { sin: -32_767, cos: 0 }
+  minimax = each(Minimax.quintic, Minimax.septic)
+  expect minimax_sin_cos(0, minimax) == SinCos { sin: 0, cos: 32_767 }
+  expect minimax_sin_cos(16_384, minimax) == SinCos { sin: 32_767, cos: 0 }
+  expect minimax_sin_cos(32_768, minimax) == SinCos { sin: 0, cos: -32_767 }
+  expect minimax_sin_cos(49_152, minimax) == SinCos { sin: -32_767, cos: 0 }
 }
 
 test "adding half a turn negates the result, at every angle" {
-  table = each(Table.all)
+  minimax = each(Minimax.all)
   for angle in 0..fixed.half_turn {
-    here = sin_cos(u16(angle), table)
-    opposite = sin_cos(u16(angle + fixed.half_turn), table)
+    here = minimax_sin_cos(u16(angle), minimax)
+    opposite = minimax_sin_cos(u16(angle + fixed.half_turn), minimax)
     expect opposite == SinCos { sin: -here.sin, cos: -here.cos }
   }
 }
 
-// Each table's coefficients before they were rounded.
-fn unrounded(table: Table) -> List<F64> {
-  match table {
+// Each minimax polynomial's coefficients before they were rounded.
+fn unrounded(minimax: Minimax) -> List<F64> {
+  match minimax {
     :cubic => [1.548066186061, -0.552557920939]
     :quintic => [1.570320019156, -0.642113166987, 0.071860854233]
     :septic => [1.570791011076, -0.645892849548, 0.079434344617, -0.004333095293]
   }
 }
 
-test "the tables are those coefficients in Q16, without their signs" {
+test "the constants are those coefficients in Q16, without their signs" {
   expect unrounded(:cubic).map(c => (c.abs() * 65_536.0).round()) == cubic.map(c => F64(c))
   expect unrounded(:quintic).map(c => (c.abs() * 65_536.0).round()) == quintic.map(c => F64(c))
   expect unrounded(:septic).map(c => (c.abs() * 65_536.0).round()) == septic.map(c => F64(c))
@@ -35,7 +35,7 @@ test "the tables are those coefficients in Q16, without their signs" {
 // By Chebyshev's theorem, a polynomial of n terms is the minimax one if its error reaches its worst
 // n + 1 times, with alternating signs.
 test "those coefficients are minimax" {
-  coefficients = unrounded(each(Table.all))
+  coefficients = unrounded(each(Minimax.all))
   errors = List.filled_by(2001, step => {
     x = F64(step) / 2000.0
     var sum = 0.0
@@ -50,11 +50,11 @@ test "those coefficients are minimax" {
   expect peak_signs.size == coefficients.size + 1
 }
 
-test "a copy of a built-in table gives that table's results, at every angle" {
-  table = each(Table.all)
-  coefficients = table.coefficients()
+test "a table that copies a minimax polynomial gives its results, at every angle" {
+  minimax = each(Minimax.all)
+  coefficients = minimax.coefficients()
   for angle in 0..fixed.full_turn {
-    expect custom_sin_cos(u16(angle), coefficients) == sin_cos(u16(angle), table)
+    expect table_sin_cos(u16(angle), coefficients) == minimax_sin_cos(u16(angle), minimax)
   }
 }
 
@@ -71,7 +71,7 @@ fn model_sine(angle: Int, coefficients: [Coefficient]) -> Int {
 }
 
 fn expect_model(angle: Angle, coefficients: Coefficients) {
-  value = custom_sin_cos(angle, coefficients)
+  value = table_sin_cos(angle, coefficients)
   expect value.sin == model_sine(Int(angle), coefficients)
   expect value.cos == model_sine(Int(angle) + 16_384, coefficients)
 }

@@ -1,10 +1,10 @@
-// The tables that the commands print.
+// What the commands print.
 import unicode
 import ./accuracy { Check, Measurement }
 import ./setting { Setting }
 import ./speed { Timed }
 
-pub fn checks_table(checks: [Check]) -> Text {
+pub fn format_checks(checks: [Check]) -> Text {
   header: List<Text> = ["setting", "bound", "sin error", "at", "cos error", "at", "result"]
   rows = checks.map(check_row)
   unicode.format_table([header] + rows, [:left, :right, :right, :right, :right, :right])
@@ -23,7 +23,7 @@ fn check_row(check: Check) -> List<Text> {
   ]
 }
 
-pub fn times_table(times: [Timed]) -> Text {
+pub fn format_times(times: [Timed]) -> Text {
   header: List<Text> = ["setting", "bound", "ns per call"]
   unicode.format_table([header] + times.map(time_row), [:left, :right, :right])
 }

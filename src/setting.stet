@@ -5,25 +5,41 @@ import ./polynomial { Coefficients }
 import ./porting
 import ./scaling { Gain }
 
+// CORDIC and the minimax polynomials are built in. A table is a polynomial of the user's own.
 pub type Setting =
   | cordic(cordic.Iterations)
-  | polynomial(polynomial.Table)
-  | custom(name: Text, coefficients: Coefficients)  // A table of the user's.
+  | minimax(polynomial.Minimax)
+  | table(name: Text, coefficients: Coefficients)
+
+// By name, in the order of their file.
+pub type Tables = Map<Text, Coefficients>
 
 // From the least accurate to the most within each kernel.
 pub fn built_in() -> List<Setting> {
-  claim every chosen: Setting { result.has(chosen) == (chosen is not :custom(_, _)) }
+  claim every chosen: Setting { result.has(chosen) == (chosen is not :table(_, _)) }
 
   List.filled_by(cordic.max_iterations, i => Setting.cordic(i + 1))
-    + polynomial.Table.all.map(table => Setting.polynomial(table))
+    + polynomial.Minimax.all.map(minimax => Setting.minimax(minimax))
+}
+
+// The built-in settings, and then the tables.
+pub fn all(tables: Tables) -> List<Setting> {
+  claim every chosen: Setting {
+    result.has(chosen) == match chosen {
+      :table(name, coefficients) => tables.get(name) == some(coefficients)
+      else => true
+    }
+  }
+
+  built_in() + tables.map((name, coefficients) => Setting.table(name, coefficients))
 }
 
 // The commands reach the kernels only through this, so it repeats their rules.
 pub fn Setting.sin_cos(self, angle: Angle) -> SinCos {
   claim if self is :cordic(iterations) { result == cordic.plain_sin_cos(angle, iterations) }
-  claim if self is :polynomial(table) { result == polynomial.sin_cos(angle, table) }
-  claim if self is :custom(_, coefficients) {
-    result == polynomial.custom_sin_cos(angle, coefficients)
+  claim if self is :minimax(minimax) { result == polynomial.minimax_sin_cos(angle, minimax) }
+  claim if self is :table(_, coefficients) {
+    result == polynomial.table_sin_cos(angle, coefficients)
   }
 
   // The result's type implies this. It's here so that the type can't be widened unnoticed.
@@ -34,9 +50,9 @@ pub fn Setting.sin_cos(self, angle: Angle) -> SinCos {
   claim terminates
 
   match self {
-    :polynomial(table) => polynomial.sin_cos(angle, table)
+    :minimax(minimax) => polynomial.minimax_sin_cos(angle, minimax)
     :cordic(iterations) => cordic.sin_cos(angle, iterations)
-    :custom(_, coefficients) => polynomial.custom_sin_cos(angle, coefficients)
+    :table(_, coefficients) => polynomial.table_sin_cos(angle, coefficients)
   }
 }
 
@@ -44,8 +60,8 @@ pub fn Setting.sin_cos(self, angle: Angle) -> SinCos {
 pub fn Setting.constants(self) -> List<i32> {
   match self {
     :cordic(iterations) => cordic.constants(iterations)
-    :polynomial(table) => table.coefficients()
-    :custom(_, coefficients) => coefficients
+    :minimax(minimax) => minimax.coefficients()
+    :table(_, coefficients) => coefficients
   }
 }
 
@@ -60,7 +76,7 @@ pub proof fn port_matches(chosen: Setting, angle: Angle) {
 
 // The sum wraps, as angles do.
 pub proof fn half_a_turn_negates(chosen: Setting, angle: Angle) {
-  require chosen is :polynomial(_) | :custom(_, _)
+  require chosen is :minimax(_) | :table(_, _)
 
   claim chosen.sin_cos(angle +% 32_768).sin == -chosen.sin_cos(angle).sin
   claim chosen.sin_cos(angle +% 32_768).cos == -chosen.sin_cos(angle).cos
@@ -68,7 +84,7 @@ pub proof fn half_a_turn_negates(chosen: Setting, angle: Angle) {
 
 // A gain keeps that symmetry, so it adds no offset to the wave.
 pub proof fn half_a_turn_negates_at_any_gain(chosen: Setting, angle: Angle, gain: Gain) {
-  require chosen is :polynomial(_) | :custom(_, _)
+  require chosen is :minimax(_) | :table(_, _)
 
   spec value = scaling.apply(chosen.sin_cos(angle), gain)
   spec opposite = scaling.apply(chosen.sin_cos(angle +% 32_768), gain)
@@ -81,12 +97,19 @@ Setting is Shown {
   fn text(self) -> Text {
     match self {
       :cordic(iterations) => "cordic{iterations}"
-      :polynomial(table) => "poly{table.degree}"
-      :custom(name, _) => name
+      :minimax(minimax) => "poly{minimax.degree}"
+      :table(name, _) => name
     }
   }
 }
 
 pub fn built_in_named(name: Str) -> Setting? {
   built_in().first_where(chosen => "{chosen}" == name)
+}
+
+pub fn named(name: Str, tables: Tables) -> Setting? {
+  claim if result is some(chosen) { "{chosen}" == name }
+
+  if tables.get(name) is some(coefficients) { return :table(name, coefficients) }
+  built_in_named(name)
 }

@@ -1,11 +1,9 @@
-fn named(name: Str) -> Setting? { built_in_named(name) }
-
-test named {
+test built_in_named {
   "cordic1"  => :cordic(1)
   "cordic16" => :cordic(16)
-  "poly3"    => :polynomial(:cubic)
-  "poly5"    => :polynomial(:quintic)
-  "poly7"    => :polynomial(:septic)
+  "poly3"    => :minimax(:cubic)
+  "poly5"    => :minimax(:quintic)
+  "poly7"    => :minimax(:septic)
   "cordic0"  => none
   "cordic17" => none
   "cordic"   => none
@@ -13,7 +11,7 @@ test named {
   ""         => none
 }
 
-type BuiltIn = Setting where it is not :custom(_, _)
+type BuiltIn = Setting where it is not :table(_, _)
 
 test "every built-in setting is listed, and reads back from its name" (setting: BuiltIn) {
   expect built_in().count(listed => listed == setting) == 1

@@ -23,27 +23,27 @@ fn KernelClock.work(edit self, ns: Int) { @work_ns += ns }
 fn cost_ns(chosen: Setting) -> Int {
   match chosen {
     :cordic(iterations) => 2000 * iterations
-    :polynomial(table) => 1001 * table.degree
-    :custom(_, coefficients) => 3000 * coefficients.size
+    :minimax(minimax) => 1001 * minimax.degree
+    :table(_, coefficients) => 3000 * coefficients.size
   }
 }
 
 test "each row has the time of one call at its own setting" with FineClock = KernelClock {} {
-  times = time_kernel([:cordic(16), :polynomial(:cubic), :cordic(2), :cordic(16)], (chosen, _) => {
+  times = time_kernel([:cordic(16), :minimax(:cubic), :cordic(2), :cordic(16)], (chosen, _) => {
     FineClock.work(cost_ns(chosen))
     SinCos { sin: 0, cos: 0 }
   })
 
   expect times == [
     Timed { setting: :cordic(16), picoseconds: 32_000_000 },
-    Timed { setting: :polynomial(:cubic), picoseconds: 3_003_000 },
+    Timed { setting: :minimax(:cubic), picoseconds: 3_003_000 },
     Timed { setting: :cordic(2), picoseconds: 4_000_000 },
     Timed { setting: :cordic(16), picoseconds: 32_000_000 },
   ]
 }
 
-test "each of a user's tables has its own time" with FineClock = KernelClock {} {
-  settings: List<Setting> = [:custom("mine", [1]), :polynomial(:cubic), :custom("Mine", [1, 2])]
+test "each table has its own time" with FineClock = KernelClock {} {
+  settings: List<Setting> = [:table("mine", [1]), :minimax(:cubic), :table("Mine", [1, 2])]
   times = time_kernel(settings, (chosen, _) => {
     FineClock.work(cost_ns(chosen))
     SinCos { sin: 0, cos: 0 }
@@ -131,9 +131,9 @@ fn Predictor.call_ns(edit self, chosen: Setting, angle: Angle) -> Int {
 const choices: List<Setting> = [
   :cordic(1),
   :cordic(16),
-  :custom("a", [1]),
-  :custom("b", [1]),
-  :custom("c", [1, 2]),
+  :table("a", [1]),
+  :table("b", [1]),
+  :table("c", [1, 2]),
 ]
 
 type Choice = Int where 0 <= it < choices.size

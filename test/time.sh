@@ -19,7 +19,7 @@ awk '
 
 # The pick is the row with the least time among those within the budget. Here the fastest isn't
 # within it, and the best of the rest is neither first nor last. Noise can't fail this, since the
-# answer is worked out from the table that was printed.
+# answer is worked out from the rows that were printed.
 "$PROGRAM" time cordic16 poly3 poly7 cordic14 --budget 4 > pick
 cat pick
 awk '

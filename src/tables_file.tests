@@ -10,7 +10,7 @@ fn load_contents(contents: [u8]) -> Tables {
 
 // The file's tables, as `constants` prints them.
 fn listed(contents: [u8]) -> Text {
-  load_contents(contents).settings()[19..].map(report.constants_line).join("; ")
+  setting.all(load_contents(contents))[19..].map(report.constants_line).join("; ")
 }
 
 test "tables keep the file's order, and comments and blank lines are skipped" {
@@ -77,14 +77,14 @@ test "a carriage return can't end the file" {
 
 test "a name is a built-in setting's or a table's" {
   tables = load_contents("mine 1 0")
-  expect tables.setting_named("mine") == :custom("mine", [65_536, 0])
-  expect tables.setting_named("poly5") == :polynomial(:quintic)
-  expect tables.setting_named("Mine") is none
+  expect setting.named("mine", tables) == :table("mine", [65_536, 0])
+  expect setting.named("poly5", tables) == :minimax(:quintic)
+  expect setting.named("Mine", tables) is none
 }
 
 test "any table that's written out reads back the same" (coefficients: Coefficients) {
   line = "mine " + coefficients.map(value => "{value}/65536").join(" ")
-  expect load_contents(line).setting_named("mine") == :custom("mine", coefficients)
+  expect setting.named("mine", load_contents(line)) == :table("mine", coefficients)
 }
 
 table Ending | text: Literal {

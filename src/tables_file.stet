@@ -1,11 +1,8 @@
-// The user's coefficient tables, as a tables file gives them.
+// Reads the user's tables from a tables file.
 import io
 import ./coefficient
 import ./polynomial { Coefficients }
-import ./setting { Setting }
-
-// They're in the file's order.
-pub type Tables { by_name: Map<Text, Coefficients> }
+import ./setting { Tables }
 
 pub table Problem | message: Literal {
   lone_return  // A Windows line ending in UTF-16 looks like one too.
@@ -25,14 +22,12 @@ pub BadLine is Shown {
   fn text(self) -> LogLine { "line {@number}: {@message}" }
 }
 
-pub fn Tables.new() -> Tables { Tables { by_name: Map() } }
-
 // Fails at the first line that's wrong.
 pub fn load(path: Path) -> Tables {
-  var tables = Tables.new(), number = 0
+  var tables = Tables(), number = 0
   io.reader(path).each_line(line => {
     number += 1
-    tables.add(line) catch e {
+    add_line(edit tables, line) catch e {
       fail BadLine {
         number,
         message: match e {
@@ -46,31 +41,10 @@ pub fn load(path: Path) -> Tables {
   tables
 }
 
-pub fn Tables.is_empty(self) -> Bool { @by_name.is_empty() }
-
-// The built-in settings, and then the tables.
-pub fn Tables.settings(self) -> List<Setting> {
-  claim every chosen: Setting {
-    result.has(chosen) == match chosen {
-      :custom(name, coefficients) => @by_name.get(name) == some(coefficients)
-      else => true
-    }
-  }
-
-  setting.built_in() + @by_name.map((name, coefficients) => Setting.custom(name, coefficients))
-}
-
-pub fn Tables.setting_named(self, name: Str) -> Setting? {
-  claim if result is some(chosen) { "{chosen}" == name }
-
-  if @by_name.get(name) is some(coefficients) { return :custom(name, coefficients) }
-  setting.built_in_named(name)
-}
-
 const separators = ascii_set(" \t")
 
 // The line comes without its LF or CR LF.
-fn Tables.add(edit self, line: [u8]) {
+fn add_line(edit tables: Tables, line: [u8]) {
   // An editor may show what follows a CR as a new line, so a comment mustn't hide it.
   if line.has('\r') { fail Problem.lone_return }
 
@@ -80,11 +54,11 @@ fn Tables.add(edit self, line: [u8]) {
   name = words.first() else return
   if not is_name(name) { fail Problem.bad_name }
   if setting.built_in_named(name) is not none { fail Problem.built_in_name }
-  if @by_name.has(name) { fail Problem.repeated_name }
+  if tables.has(name) { fail Problem.repeated_name }
 
   numbers = words[1..]
   if not (1 <= numbers.size <= polynomial.max_coefficients) { fail Problem.bad_count }
-  @by_name[name] = Coefficients.of(numbers.map(coefficient.read)) else fail Problem.too_large
+  tables[name] = Coefficients.of(numbers.map(coefficient.read)) else fail Problem.too_large
 }
 
 fn is_name(word: Str) -> Bool {
