@@ -29,11 +29,8 @@ fn refusal(message: Str) -> CommandResult {
   CommandResult { exit_code: 2, stderr: "sine: {message} (see --help)\n" }
 }
 
-test "a wrong setting or angle is refused before anything is printed" with scenarios {
+test "a wrong or missing angle is refused before anything is printed" with scenarios {
   with_tool(() => {
-    expect run_command("eval cordic17 0") == refusal(
-      "unknown setting cordic17: SETTING has to be one of cordic1 to cordic16, poly3, poly5 and poly7"
-    )
     expect run_command("eval poly7 0 65536") == refusal("ANGLES must be from 0 to 65535")
     expect run_command("eval poly7 -1") == refusal("ANGLES must be from 0 to 65535")
     expect run_command("eval poly7")
@@ -92,8 +89,6 @@ test "time names a setting that meets the budget, or says that none does" with s
 
     expect run_command("time poly7 --budget 0").stderr
       == "sine: none of these settings stays within 0 ULP\n"
-
-    expect run_command("time --budget -1") == refusal("--budget: can't be negative")
   })
 }
 
@@ -352,8 +347,8 @@ test "a carriage return with no line feed is refused, even in a comment" with sc
 test "a comment may end as a Windows line does" with scenarios {
   with_tool(() => {
     contents = "# mine\r\n\r\ntaylor5 1.5707963 -0.6459641 0.0796926 # From a textbook.\r\nflat 1.5 -0.5 #\r\n"
-    expect run_with(contents, "eval flat 0 634 16384 40000 --gain 65535 --gain 32767")
-      == CommandResult { stdout: "0 0 32766\n634 1901 32694\n16384 32766 0\n40000 -20286 -24599\n" }
+    expect run_with(contents, "constants taylor5 flat")
+      == CommandResult { stdout: "taylor5 102944 -42334 5223\nflat 98304 -32768\n" }
   })
 }
 
@@ -376,26 +371,20 @@ test "an unreadable tables file is refused" with scenarios {
   })
 }
 
-test "an unknown name is refused before anything is printed" with scenarios {
+test "an unknown name is refused with the choices, before anything is printed" with scenarios {
   with_tool(() => {
-    choices = "has to be one of cordic1 to cordic16, poly3, poly5 and poly7"
-    expect run_with("mine 1", "eval Mine 0")
-      == refusal("unknown setting Mine: SETTING {choices}, or a table's name")
+    built_in = "has to be one of cordic1 to cordic16, poly3, poly5 and poly7"
+    or_table = "{built_in}, or a table's name"
+    expect run_command("eval cordic17 0") == refusal("unknown setting cordic17: SETTING {built_in}")
+    expect run_with("mine 1", "eval Mine 0") == refusal("unknown setting Mine: SETTING {or_table}")
     for command in ["check", "time", "constants"] {
       expect run_command("{command} poly3 mine")
-        == refusal("unknown setting mine: SETTINGS {choices}")
-      expect run_with("mine 1", "{command} mine Mine")
-        == refusal("unknown setting Mine: SETTINGS {choices}, or a table's name")
+        == refusal("unknown setting mine: SETTINGS {built_in}")
       expect run_with("mine 1.5 -0.5\n", "{command} mine Mine poly9")
-        == refusal("unknown setting Mine: SETTINGS {choices}, or a table's name")
+        == refusal("unknown setting Mine: SETTINGS {or_table}")
+      expect run_with(textbook, "{command} poly3 tayler5 poly5 poly9")
+        == refusal("unknown setting tayler5: SETTINGS {or_table}")
     }
-  })
-}
-
-test "the refusal says which name isn't known" with scenarios {
-  with_tool(() => {
-    expect run_with(textbook, "check poly3 tayler5 poly5 poly9").stderr.contains("tayler5")
-    expect run_command("eval cordic17 0").stderr.contains("cordic17")
   })
 }
 
@@ -529,12 +518,14 @@ test "the last gain counts, and 32768 is the same as none" with scenarios {
     command = "eval cordic16 0 1 5461 16384 32768 60000"
     expect run_command("{command} --gain 0 --gain 32768") == CommandResult { stdout }
     expect run_command(command) == CommandResult { stdout }
+
+    expect run_with(textbook, "eval flat-top 0 634 16384 40000 --gain 65535 --gain 32767")
+      == CommandResult { stdout: "0 0 32766\n634 1901 32694\n16384 32766 0\n40000 -20286 -24599\n" }
   })
 }
 
 test "a gain scales a table's results" with scenarios {
   with_tool(() => {
-    contents = "# From a textbook.\ntaylor5 1.5707963 -0.6459641 0.0796926\n"
     stdout = """
       0 0 26213
       3000 7436 25167
@@ -543,37 +534,25 @@ test "a gain scales a table's results" with scenarios {
       50000 -26210 2129
 
       """
-    expect run_with(contents, "eval taylor5 0 3000 15500 38229 50000 --gain 26214")
+    expect run_with(textbook, "eval taylor5 0 3000 15500 38229 50000 --gain 26214")
       == CommandResult { stdout }
   })
 }
 
 test "a wrong gain is refused before anything is printed" with scenarios {
   with_tool(() => {
-    expect run_command("eval poly5 0 --gain 65536") == refusal("--gain must be from 0 to 65535")
-    expect run_command("eval poly5 0 --gain -1") == refusal("--gain must be from 0 to 65535")
+    for gain in ["65536", "-1", "70000 --gain 5"] {
+      expect run_command("eval poly5 0 --gain {gain}") == refusal("--gain must be from 0 to 65535")
+    }
+
     expect run_command("eval poly5 0 --gain 0.5") == refusal("--gain has to be an integer")
     expect run_command("eval poly5 0 --gain") == refusal("--gain needs a value after it: G")
   })
 }
 
-test "a second tables file is refused" with scenarios {
+test "a wrong budget is refused before anything is printed" with scenarios {
   with_tool(() => {
-    write_file("a.txt", "taylor5 1.5707963 -0.6459641 0.0796926\n")
-    write_file("b.txt", "flat 1.5 -0.5\n")
-    expect run_command("--tables a.txt check --tables b.txt") == refusal("--tables was given twice")
-  })
-}
-
-test "a wrong gain is refused, even if a good one follows" with scenarios {
-  with_tool(() => {
-    expect run_command("eval poly7 0 --gain 70000 --gain 5")
-      == refusal("--gain must be from 0 to 65535")
-  })
-}
-
-test "a wrong budget is refused, even if a good one follows" with scenarios {
-  with_tool(() => {
+    expect run_command("time --budget -1") == refusal("--budget: can't be negative")
     expect run_command("time poly3 --budget x --budget 200")
       == refusal("--budget has to be an integer")
   })
@@ -606,7 +585,7 @@ test "a second --tables is refused, wherever it stands and whatever it names" wi
   with_tool(() => {
     write_file("a.txt", "a 1\n")
     write_file("b.txt", "b 1\n")
-    uses = ["--tables a.txt", "--tables=b.txt", "--tables absent.txt"]
+    uses = ["--tables a.txt", "--tables b.txt", "--tables=b.txt", "--tables absent.txt"]
     for command in ["eval poly3 0", "check poly3", "time poly3", "constants"] {
       for first in uses {
         for second in uses {
