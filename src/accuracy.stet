@@ -1,28 +1,7 @@
-// The error bound that's stated for each setting, and the measurement that checks it.
-// Errors are in units in the last place (ULP) of Q1.15.
+// Measures a setting's errors, in units in the last place (ULP) of Q1.15.
 import math { tau }
 import ./fixed { Angle, SinCos }
 import ./setting { Setting }
-
-// Each bound is tight: some angle's error reaches it. A table's is measured at each
-// call, which takes a few milliseconds, so a command pays only for the bounds that it uses.
-pub fn stated_bound(chosen: Setting) -> Int {
-  claim if chosen is :table(_, _) {
-    stays_within(chosen, result) and not stays_within(chosen, result - 1)
-  }
-
-  match chosen {
-    :cordic(iterations) => cordic_bounds[iterations - 1]
-    :minimax(:cubic) => 148
-    :minimax(:quintic) => 3
-    :minimax(:septic) => 1
-    :table(_, _) => measure_setting(chosen).worst_error()
-  }
-}
-
-const cordic_bounds = [
-  23_170, 12_808, 7846, 4070, 2025, 1022, 511, 255, 128, 64, 32, 16, 8, 4, 2, 1,
-]
 
 // What a bound promises: at every angle, neither result is further than that from the reference.
 pub spec fn stays_within(chosen: Setting, bound: Int) -> Bool {
@@ -51,34 +30,18 @@ spec fn Worst.describes(self, end: Int, error_at: fn(Angle) -> Int) -> Bool {
     }
 }
 
-spec fn Measurement.describes(self, end: Int, kernel: fn(Angle) -> SinCos) -> Bool {
+pub spec fn Measurement.describes(self, end: Int, kernel: fn(Angle) -> SinCos) -> Bool {
   @sin.describes(end, angle => (kernel(angle).sin - true_sin(angle)).abs())
     and @cos.describes(end, angle => (kernel(angle).cos - true_cos(angle)).abs())
 }
 
-fn Measurement.worst_error(self) -> Int { max(@sin.error, @cos.error) }
+pub fn Measurement.worst_error(self) -> Int { max(@sin.error, @cos.error) }
 
-fn Measurement.is_within(self, bound: Int) -> Bool { @sin.error <= bound and @cos.error <= bound }
-
-pub data Check { setting: Setting, measurement: Measurement }
-
-pub fn check(chosen: Setting) -> Check {
-  claim result.setting == chosen
-  claim result.measurement.describes(65_536, angle => chosen.sin_cos(angle))
-  claim result.bound() == stated_bound(chosen)
-  claim result.has_passed() == stays_within(chosen, stated_bound(chosen))
-
-  Check { setting: chosen, measurement: measure_setting(chosen) }
+pub fn Measurement.is_within(self, bound: Int) -> Bool {
+  @sin.error <= bound and @cos.error <= bound
 }
 
-// The setting's stated bound, without measuring a table again.
-pub fn Check.bound(self) -> Int {
-  if @setting is :table(_, _) { @measurement.worst_error() } else { stated_bound(@setting) }
-}
-
-pub fn Check.has_passed(self) -> Bool { @measurement.is_within(@bound()) }
-
-fn measure_setting(chosen: Setting) -> Measurement {
+pub fn measure_setting(chosen: Setting) -> Measurement {
   claim result.describes(65_536, angle => chosen.sin_cos(angle))
 
   measure(angle => chosen.sin_cos(angle))

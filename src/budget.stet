@@ -1,6 +1,6 @@
 // Picks a setting for an error budget.
-import ./accuracy { stated_bound, stays_within }
-import ./bounds
+import ./accuracy { stays_within }
+import ./bounds { stated_bound }
 import ./speed { Timed }
 
 // The largest error that the user can accept, in ULP.
@@ -26,11 +26,7 @@ pub fn cheapest(times: [Timed], budget: Budget) -> Timed? {
   }
 
   // Whatever bounds are stated, the pick is never less accurate than the user asked for.
-  claim if result is some(pick) { stays_within(pick.setting, budget) } by {
-    if result is some(pick) and pick.setting is not :table(_, _) {
-      bounds.stated_bound_holds(pick.setting)
-    }
-  }
+  claim if result is some(pick) { stays_within(pick.setting, budget) }
 
   times.filter(timed => stated_bound(timed.setting) <= budget).min_by(timed => timed.picoseconds)
 }

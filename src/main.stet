@@ -1,7 +1,8 @@
 // The command line.
 import cli
 import io
-import ./accuracy { Check, stated_bound, stays_within }
+import ./accuracy { stays_within }
+import ./bounds { Check, stated_bound }
 import ./budget { Budget }
 import ./cordic
 import ./fixed { Angle }
@@ -175,10 +176,10 @@ fn check(settings: [Setting]) -> u8 {
   claim any report_checks(checks) returned code {
     result == code
       and checks.size == settings.size
-      and every at in 0..checks.size { checks[at] == accuracy.check(settings[at]) }
+      and every at in 0..checks.size { checks[at] == bounds.check(settings[at]) }
   }
 
-  report_checks(settings.map(accuracy.check))
+  report_checks(settings.map(bounds.check))
 }
 
 // No real setting is over its bound, so tests call this with checks of their own.

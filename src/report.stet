@@ -1,6 +1,7 @@
 // What the commands print.
 import unicode
-import ./accuracy { Check, Measurement }
+import ./accuracy { Measurement }
+import ./bounds { Check }
 import ./setting { Setting }
 import ./speed { Timed }
 
@@ -29,7 +30,7 @@ pub fn format_times(times: [Timed]) -> Text {
 }
 
 fn time_row(timed: Timed) -> List<Text> {
-  ["{timed.setting}", "{accuracy.stated_bound(timed.setting)}", nanoseconds(timed)]
+  ["{timed.setting}", "{bounds.stated_bound(timed.setting)}", nanoseconds(timed)]
 }
 
 pub fn recommendation(pick: Timed, budget: Int) -> Text {
