@@ -35,6 +35,8 @@ type Command =
   | time(settings: List<Text>, TimeOptions)  // time a call on this machine
   | constants(settings: List<Text>)  // print the integers that a port needs
 
+// An option's type is a List if it may be repeated, so that `cli.read` checks every value and not
+// just the last. It refuses a second use of any other option.
 data EvalOptions {
   gains: List<Gain>,  // scale by G / 32768 and saturate, for G from 0 to 65535 (32768 by default)
 }
@@ -50,6 +52,12 @@ Command is cli.Cli
 EvalOptions is cli.Cli { gains as "--gain G" }
 TimeOptions is cli.Cli { budgets as "--budget ULP" }
 
+fn EvalOptions.gain(self) -> Gain { value_that_counts(@gains) else scaling.full_scale }
+fn TimeOptions.budget(self) -> Budget? { value_that_counts(@budgets) }
+
+// Of a repeated option's values, the last counts.
+fn value_that_counts<T: Copy>(values: [T]) -> T? { values.last() }
+
 fn main() -> u8 {
   // No test can see this, since every real setting passes.
   claim every check returned code { result == code }
@@ -64,7 +72,6 @@ fn main() -> u8 {
     any cli.read<Options> returned options { command == options.command }
   }
 
-  // An option that may be repeated is a List, so that all its values are checked.
   options = cli.read<Options>("sine", reject_repeats: true) catch e { return cli.report(e) }
   tables = load_tables(options.tables?.path()) catch e { return io.report(2, "sine: {e}") }
   run(options.command, tables)
@@ -85,66 +92,57 @@ fn run(command: Command, tables: Tables) -> u8 {
     }
   }
 
-  claim if command is :check(names) and named_or_all(names, tables) is :found(asked) {
+  claim if command is :check(names) and named_or_all(names, tables) returns asked {
     any check(settings) returned code { settings == asked and result == code }
   }
 
-  claim if command is :time(names, options) and named_or_all(names, tables) is :found(asked) {
+  claim if command is :time(names, options) and named_or_all(names, tables) returns asked {
     any time(settings, max_error) returned code {
       settings == asked and max_error == options.budgets.last() and result == code
     }
   }
 
-  claim if command is :constants(names) and named_or_all(names, tables) is :found(asked) {
+  claim if command is :constants(names) and named_or_all(names, tables) returns asked {
     any print_constants(settings) returned code { settings == asked and result == code }
   }
 
-  match command {
-    :eval(name, angles, options) => {
-      chosen = setting.named(name, tables) else return refuse_name(name, "SETTING", tables)
-      evaluate(chosen, angles, options.gains.last() else scaling.full_scale)
+  {
+    match command {
+      :eval(name, angles, options) => evaluate(look_up(name, tables), angles, options.gain())
+      :check(names) => check(named_or_all(names, tables))
+      :time(names, options) => time(named_or_all(names, tables), options.budget())
+      :constants(names) => print_constants(named_or_all(names, tables))
     }
-    :check(names) => match named_or_all(names, tables) {
-      :found(settings) => check(settings)
-      :unknown(name) => refuse_name(name, "SETTINGS", tables)
-    }
-    :time(names, options) => match named_or_all(names, tables) {
-      :found(settings) => time(settings, options.budgets.last())
-      :unknown(name) => refuse_name(name, "SETTINGS", tables)
-    }
-    :constants(names) => match named_or_all(names, tables) {
-      :found(settings) => print_constants(settings)
-      :unknown(name) => refuse_name(name, "SETTINGS", tables)
-    }
+  } catch UnknownSetting { name } {
+    refuse_name(name, command, tables)
   }
 }
 
-type Lookup = found(List<Setting>) | unknown(name: Text)
+type UnknownSetting { name: Text }
 
-// The settings that were named, or every setting if none was, or the first name that isn't known.
-fn named_or_all(names: [Text], tables: Tables) -> Lookup {
-  claim if names.is_empty() { result == :found(setting.all(tables)) }
-  claim match result {
-    :found(_) => every name in names { setting.named(name, tables) is not none }
-    :unknown(first) => names.first_where(name => setting.named(name, tables) is none) == some(first)
-  }
-
-  claim if result is :found(settings) and not names.is_empty() {
-    settings.size == names.size
-      and every at in 0..names.size { setting.named(names[at], tables) == some(settings[at]) }
-  }
-
-  if names.is_empty() { return :found(setting.all(tables)) }
-  var settings = List<Setting>()
-  for name in names {
-    chosen = setting.named(name, tables) else return :unknown(name)
-    settings.push(chosen)
-  }
-
-  :found(settings)
+fn look_up(name: Str, tables: Tables) -> Setting {
+  setting.named(name, tables) else fail UnknownSetting { name }
 }
 
-fn refuse_name(name: Str, operand: Literal, tables: Tables) -> u8 {
+// The settings that were named, or every setting if none was. It fails at the first unknown name.
+fn named_or_all(names: [Text], tables: Tables) -> List<Setting> {
+  claim succeeds == every name in names { setting.named(name, tables) is not none }
+  claim if fails UnknownSetting { name: first } {
+    names.first_where(name => setting.named(name, tables) is none) == some(first)
+  }
+
+  claim if names.is_empty() { succeeds and result == setting.all(tables) }
+  claim if succeeds and not names.is_empty() {
+    result.size == names.size
+      and every at in 0..names.size { setting.named(names[at], tables) == some(result[at]) }
+  }
+
+  if names.is_empty() { return setting.all(tables) }
+  names.map(name => look_up(name, tables))
+}
+
+fn refuse_name(name: Str, command: Command, tables: Tables) -> u8 {
+  operand: Literal = if command is :eval(_, _, _) { "SETTING" } else { "SETTINGS" }
   built_in: LogLine = "one of cordic1 to cordic16, poly3, poly5 and poly7"
   choices: LogLine = if tables.is_empty() { built_in } else { "{built_in}, or a table's name" }
   cli.report(cli.invalid("sine", "unknown setting {name}: {operand} has to be {choices}"))
