@@ -19,6 +19,20 @@ KernelClock is FineClock {
 
 fn KernelClock.work(edit self, ns: Int) { @work_ns += ns }
 
+// Times the settings with a fake kernel, whose every call takes as long as `call_ns` says.
+fn time_fake_kernel(
+  settings: [Setting],
+  call_ns: fn(Setting, Angle) -> Int,
+  take clock: KernelClock = KernelClock {},
+) -> List<Timed> {
+  with FineClock = take clock {
+    time_kernel(settings, (chosen, angle) => {
+      FineClock.work(call_ns(chosen, angle))
+      SinCos { sin: 0, cos: 0 }
+    })
+  }
+}
+
 // These are slow, so that a few rounds fill a setting's time.
 fn cost_ns(chosen: Setting) -> Int {
   match chosen {
@@ -28,12 +42,9 @@ fn cost_ns(chosen: Setting) -> Int {
   }
 }
 
-test "each row has the time of one call at its own setting" with FineClock = KernelClock {} {
-  times = time_kernel([:cordic(16), :minimax(:cubic), :cordic(2), :cordic(16)], (chosen, _) => {
-    FineClock.work(cost_ns(chosen))
-    SinCos { sin: 0, cos: 0 }
-  })
-
+test "each row has the time of one call at its own setting" {
+  settings: List<Setting> = [:cordic(16), :minimax(:cubic), :cordic(2), :cordic(16)]
+  times = time_fake_kernel(settings, (chosen, _) => cost_ns(chosen))
   expect times == [
     Timed { setting: :cordic(16), picoseconds: 32_000_000 },
     Timed { setting: :minimax(:cubic), picoseconds: 3_003_000 },
@@ -42,23 +53,17 @@ test "each row has the time of one call at its own setting" with FineClock = Ker
   ]
 }
 
-test "each table has its own time" with FineClock = KernelClock {} {
+test "each table has its own time" {
   settings: List<Setting> = [:table("mine", [1]), :minimax(:cubic), :table("Mine", [1, 2])]
-  times = time_kernel(settings, (chosen, _) => {
-    FineClock.work(cost_ns(chosen))
-    SinCos { sin: 0, cos: 0 }
-  })
-
+  times = time_fake_kernel(settings, (chosen, _) => cost_ns(chosen))
   expect times.map(timed => timed.picoseconds) == [3_000_000, 3_003_000, 6_000_000]
 }
 
-test "a setting's rounds go through all the shuffled angles, again and again"
-    with FineClock = KernelClock {} {
+test "a setting's rounds go through all the shuffled angles, again and again" {
   var seen = List<Angle>()
-  _ = time_kernel([:cordic(1)], (_, angle) => {
-    FineClock.work(500)
+  _ = time_fake_kernel([:cordic(1)], (_, angle) => {
     seen.push(angle)
-    SinCos { sin: 0, cos: 0 }
+    500
   })
 
   parts = shuffled_angles().chunks(4096).map(part => part.sorted())
@@ -79,14 +84,13 @@ test "a call's time is that of its fastest round" {
 
 // The picoseconds that are reported for two settings, given the work that a call of each takes.
 fn time_two(take clock: KernelClock, first_ns: Int, second_ns: Int) -> List<Int> {
-  with FineClock = take clock {
-    times = time_kernel([:cordic(12), :cordic(13)], (chosen, _) => {
-      FineClock.work(if chosen == :cordic(12) { first_ns } else { second_ns })
-      SinCos { sin: 0, cos: 0 }
-    })
+  times = time_fake_kernel(
+    [:cordic(12), :cordic(13)],
+    (chosen, _) => if chosen == :cordic(12) { first_ns } else { second_ns },
+    clock,
+  )
 
-    times.map(timed => timed.picoseconds)
-  }
+  times.map(timed => timed.picoseconds)
 }
 
 test "waiting for a processor that three other programs share isn't counted" {
@@ -143,13 +147,9 @@ type Memory = Int where 0 <= it <= 1_000_000
 test "a setting gets its own time, wherever it's listed and whatever the processor has seen" (
   listed: Listed,
   memory: Memory,
-) with FineClock = KernelClock {} {
+) {
   settings = listed.map(choice => choices[choice])
   var predictor = Predictor { memory }
-  times = time_kernel(settings, (chosen, angle) => {
-    FineClock.work(predictor.call_ns(chosen, angle))
-    SinCos { sin: 0, cos: 0 }
-  })
-
+  times = time_fake_kernel(settings, (chosen, angle) => predictor.call_ns(chosen, angle))
   expect times.map(timed => timed.picoseconds) == settings.map(chosen => cost_ns(chosen) * 1000)
 }
