@@ -68,7 +68,7 @@ fn Worst.record(edit self, angle: Angle, error: Int) {
   if error > @error { self = Worst { error, angle } }
 }
 
-// The reference. The claims take it as given, so test/run.sh works the errors out without it.
+// The reference. The claims take it as given, so test/errors.sh works the errors out without it.
 pub fn true_sin(angle: Angle) -> Int { rounded(radians(angle).sin()) }
 pub fn true_cos(angle: Angle) -> Int { rounded(radians(angle).cos()) }
 

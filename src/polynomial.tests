@@ -58,7 +58,7 @@ test "a table that copies a minimax polynomial gives its results, at every angle
   }
 }
 
-// The ticket's steps, in 64-bit integers, where no product comes near overflowing.
+// README.md's steps for a port, in 64-bit integers, where no product comes near overflowing.
 fn model_sine(angle: Int, coefficients: [Coefficient]) -> Int {
   if angle >= 32_768 { return -model_sine(angle - 32_768, coefficients) }
   if angle > 16_384 { return model_sine(32_768 - angle, coefficients) }
@@ -76,7 +76,7 @@ fn expect_model(angle: Angle, coefficients: Coefficients) {
   expect value.cos == model_sine(Int(angle) + 16_384, coefficients)
 }
 
-test "any table follows the ticket's steps" (angle: Angle, coefficients: Coefficients) {
+test "any table follows the steps for a port" (angle: Angle, coefficients: Coefficients) {
   expect_model(angle, coefficients)
 }
 
@@ -90,7 +90,7 @@ const extreme_tables: List<Coefficients> = [
   [-20_000, 30_000, -20_000, -5000, 10_535],  // The sums change sign along the way.
 ]
 
-test "tables at the limits follow the ticket's steps, throughout a quadrant" {
+test "tables at the limits follow the steps for a port, throughout a quadrant" {
   coefficients = each(extreme_tables)
   for angle in 0..=fixed.quarter_turn { expect_model(u16(angle), coefficients) }
 }

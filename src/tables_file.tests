@@ -8,9 +8,10 @@ fn load_contents(contents: [u8]) -> Tables {
   load("tables.txt")
 }
 
-// The file's tables, as `constants` prints them.
+// The file's tables, as `constants` prints them after the built-in settings.
 fn listed(contents: [u8]) -> Text {
-  setting.all(load_contents(contents))[19..].map(report.constants_line).join("; ")
+  settings = setting.all(load_contents(contents))
+  settings[setting.built_in().size..].map(report.constants_line).join("; ")
 }
 
 test "tables keep the file's order, and comments and blank lines are skipped" {

@@ -11,7 +11,7 @@ awk 'BEGIN {
 }' > tables
 
 timeout 60 "$PROGRAM" constants --tables tables > constants
-test "$(wc -l < constants)" -eq 100020
+test "$(wc -l < constants)" -eq $((19 + 100001))  # The built-in settings, and the tables.
 test "$(tail -n 2 constants | xargs)" = "t100000 100000 -32768 long 0"
 timeout 60 "$PROGRAM" check t98304 --tables tables | grep -q '^t98304  *656 .* ok$'
 

@@ -5,7 +5,7 @@ set -eu
 tables="$(dirname "$0")/tables.txt"
 
 "$PROGRAM" constants --tables "$tables" > constants
-test "$(wc -l < constants)" -eq 25
+test "$(wc -l < constants)" -eq $((19 + 6))  # The built-in settings, and the tables in tables.txt.
 
 # Compares $setting at the given gain, or with no --gain if that's empty.
 compare() {

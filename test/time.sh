@@ -4,7 +4,7 @@ set -eu
 
 "$PROGRAM" time > times
 cat times
-test "$(wc -l < times)" -eq 20
+test "$(wc -l < times)" -eq $((1 + 19))  # The header, and the built-in settings.
 
 # If the compiler had dropped the work, or a row had timed the wrong kernel, cordic16 would take
 # about as long as the cheap settings. It takes some four times as long, so 1.5 allows for noise.

@@ -6,7 +6,7 @@ tables="$(dirname "$0")/tables.txt"
 
 "$PROGRAM" check --tables "$tables" > report
 tail -n +2 report > rows
-test "$(wc -l < rows)" -eq 25
+test "$(wc -l < rows)" -eq $((19 + 6))  # The built-in settings, and the tables in tables.txt.
 
 while read -r setting bound sin_error sin_angle cos_error cos_angle result; do
   seq 0 65535 | xargs "$PROGRAM" eval --tables "$tables" "$setting" > values
