@@ -1,12 +1,43 @@
 # Fixed-Point Sine Kernels
 
-Computes sine and cosine in 32-bit integers, by CORDIC, by a minimax polynomial or by a polynomial
-of your own. It reports each setting's worst error and its time, so that you can pick the cheapest
-one that's accurate enough, and it prints the constants that you need to port it.
+This command is for firmware authors who need sine and cosine on a chip with no floating-point unit.
+It computes them in 32-bit integers, by CORDIC, by a minimax polynomial or by a polynomial of your
+own, which is called a table. Each choice of method and accuracy is a setting. You say how much
+error you can accept, and it finds the fastest setting that's accurate enough, and prints the
+constants that you need to port it.
 
+## From an error budget to constants
+Suppose that a result may be off by 4 units in the last place (ULP), which is 4/32768. Build the
+program with `stet build -o tmp/sine`, and give `time` some settings and that budget. If you name
+no settings, it tries them all.
+
+    $ tmp/sine time poly3 poly5 cordic8 cordic14 --budget 4
+    setting   bound  ns per call
+    poly3       148         5.44
+    poly5         3         6.43
+    cordic8     255        14.30
+    cordic14      4        24.35
+    cheapest within 4 ULP: poly5, at 6.43 ns per call
+
+A setting's bound is its worst error at any angle, and its time is that of one call, which gives
+both a sine and a cosine. The pick is the fastest setting whose bound is at most the budget, or the
+first one listed if there's a tie. Your times will differ from these, and from run to run.
+
+Then ask `constants` for the integers that the setting computes with, and put them into the steps
+under [Porting a setting](#porting-a-setting).
+
+    $ tmp/sine constants poly5
+    poly5 102912 -42082 4709
+
+The times are the best that the machine running the command achieved, so they leave out waiting for
+other programs. Apart from noise, a setting's time doesn't depend on its place in the list, or on
+which others are there. A chip with a slow multiplier, or none, may rank the settings differently,
+since CORDIC only shifts and adds.
+
+## Settings and their errors
 An angle is from 0 to 65535, in 65,536ths of a turn. A result is Q1.15, in 32,768ths, and saturates
-at -32767 and 32767. Errors are in units in the last place (ULP), against the rounded true value.
-That isn't saturated, so 32767 for the sine of a quarter turn is an error of 1.
+at -32767 and 32767. Errors are in ULP, against the rounded true value. That isn't saturated, so
+32767 for the sine of a quarter turn is an error of 1.
 
 | Setting | Kernel | Stated bound, in ULP |
 |-|-|-|
@@ -18,8 +49,16 @@ Exact zeros and a wave that never dips aren't promised. Within their bounds, `co
 the sine of 0, and both polynomials and CORDIC may step backward where the true sine rises. CORDIC's
 step can be larger than its bound: from angle 65535 to 0, `cordic12`'s sine goes from 10 to -10.
 
-## Running it
-Build it with `stet build -o tmp/sine`. `eval` prints each angle with its sine and cosine.
+## The other commands
+`check` compares all 65,536 angles with a double-precision reference, and prints the worst errors
+and the first angles that have them.
+
+    $ tmp/sine check cordic12 poly5
+    setting   bound  sin error    at  cos error     at  result
+    cordic12     16         16     2         16  13574  ok
+    poly5         3          3  2717          3    792  ok
+
+`eval` prints each angle with its sine and cosine, which you can compare with your port's.
 
     $ tmp/sine eval poly7 0 5461 16384
     0 0 32767
@@ -44,36 +83,7 @@ and then saturated. Up to a gain of 32768, the error is at most the setting's bo
 that, it's at most twice the bound plus 1. So `eval cordic16 634 --gain 32767` gives a sine of 1992
 where the true value is 1990.48, which is 2 ULP off against a bound of 1.
 
-`check` compares all 65,536 angles with a double-precision reference, and prints the worst errors
-and the first angles that have them.
-
-    $ tmp/sine check cordic12 poly5
-    setting   bound  sin error    at  cos error     at  result
-    cordic12     16         16     2         16  13574  ok
-    poly5         3          3  2717          3    792  ok
-
-`time` times one call, which gives both a sine and a cosine. With `--budget`, it also names the
-fastest setting whose bound is at most that.
-
-    $ tmp/sine time poly3 poly5 cordic8 cordic14 --budget 4
-    setting   bound  ns per call
-    poly3       148         5.44
-    poly5         3         6.43
-    cordic8     255        14.30
-    cordic14      4        24.35
-    cheapest within 4 ULP: poly5, at 6.43 ns per call
-
-The times are the best that the machine running the command achieved, so they leave out waiting for
-other programs. Apart from noise, a setting's time doesn't depend on its place in the list, or on
-which others are there. A chip with a slow multiplier, or none, may rank the settings differently,
-since CORDIC only shifts and adds.
-
-`constants` prints each setting's name and the integers that it computes with, for a port.
-
-    $ tmp/sine constants cordic3 poly7
-    cordic3 329408954 536870912 316933406 167458907
-    poly7 102943 -42329 5206 -284
-
+## Options and exit codes
 If `--gain` or `--budget` is given more than once, the last counts, but every value has to be valid.
 A second `--tables` is refused. So is a setting that isn't known, and the message names the first.
 
@@ -82,12 +92,11 @@ setting is over its bound or none meets the budget, and 2 for a wrong command li
 Otherwise it's 101 if the output couldn't be written, or 141 if its pipe was closed.
 
 ## Your own tables
-Every command accepts `--tables FILE`. Each line of the file has a name and then one to five
+Every command accepts `--tables FILE`. Each line of the file is a table: a name and then one to five
 coefficients, of x, x³, x⁵, x⁷ and x⁹, where x runs from 0 to 1 over a quarter turn.
 
-    $ cat tables.txt
-    taylor5 1.5707963 -0.6459641 0.0796926  # From a textbook.
-    $ tmp/sine check taylor5 poly5 --tables tables.txt
+    $ echo 'taylor5 1.5707963 -0.6459641 0.0796926  # From a textbook.' > tmp/tables.txt
+    $ tmp/sine check taylor5 poly5 --tables tmp/tables.txt
     setting  bound  sin error     at  cos error   at  result
     taylor5    104        104  15545        104  834  ok
     poly5        3          3   2717          3  792  ok
@@ -156,79 +165,49 @@ a signed 32-bit integer.
     saturate(sign(v) * ((abs(v) * G + 16384) >> 15))
 
 ## What's proved
-**The kernels,** at every angle and setting, including any table that can be accepted:
-- The sine and cosine are within the stated bound of the reference, and a table's bound is exactly
-  its worst error. The reference is Stet's double-precision sine and cosine, rounded. That those are
-  the true values is only tested.
-- They're just what the steps for a port give, from the setting's constants. So a table with a
-  built-in polynomial's coefficients gives that polynomial's results.
-- They're from -32767 to 32767. A value past either end saturates, and doesn't wrap.
-- Adding half a turn exactly negates a polynomial's sine and cosine.
-- The unrolled CORDIC gives the same result as the plain loop.
+These hold at every angle, gain and setting, including any table that can be accepted. The proofs
+measure errors against a reference, which is Stet's double-precision sine and cosine, rounded.
 
-**The gain,** for every G:
-- Each result is multiplied by G / 32768, rounded to the nearest with halves away from zero, and
-  saturated. That's just what the step for a port gives.
-- A gain of 32768 changes nothing, and a gain of 0 gives 0. Raising the gain never moves a result
-  closer to zero.
-- At every angle and setting, the error is at most the bound plus 1 up to a gain of 32768, and twice
-  the bound plus 1 above that. That holds for any true value within half a unit of the reference.
-- Adding half a turn still exactly negates a polynomial's sine and cosine.
+- **Errors.** A setting's stated bound is exactly its worst error at full scale, and `check` finds
+  the worst errors and the first angles that have them. The limits on the error at a gain hold for
+  any true value within half a unit of the reference.
+- **Results.** They're just what the steps for a port give from the setting's constants, so they
+  saturate at -32767 and 32767, and never wrap. Half a turn exactly negates a polynomial's results,
+  and the unrolled CORDIC equals the plain loop.
+- **The gain.** It rounds as described above. A gain of 32768, or none, changes nothing, and 0 gives
+  0. Raising it never moves a result closer to zero.
+- **Interrupt handlers.** The kernels and the gain never overflow, panic or loop forever, and the
+  compiler checks that they never allocate or free.
+- **The pick.** It's within your budget at every angle. No setting that meets the budget was timed
+  as faster, and a tie goes to the first. It comes from the same times as the rows, and the call
+  that's timed gives the setting's results. There's a pick whenever any setting meets the budget,
+  and otherwise `time` exits with 1.
+- **Tables.** None outside the limits on its coefficients is accepted. The step that rounds a
+  coefficient follows the rule above, and refuses it just when its denominator is 0 or its magnitude
+  comes to 2 or more.
+- **The commands.** Once the command line has been read and its names have been found, a command
+  gets the named settings, or all of them, and the last gain or budget. `eval` prints each angle's
+  line, in order. `check` exits with 0 just when each setting is within its bound, as a table always
+  is, since its bound is measured.
 
-The kernels and the gain never overflow, panic or loop forever, and the compiler checks that they
-never allocate or free.
+## What's only tested
+- **The true values.** The reference could be wrong, so scripts work the errors out again with awk's
+  sine and cosine, at every angle. They cover every built-in setting and six tables at full scale,
+  and five settings at five gains.
+- **A real port.** The proofs use a copy of the steps, in src/porting.stet, whose integers have no
+  limit. A port to awk checks that its coordinates and products fit in 32 bits, and that it matches
+  `eval` at every angle of the same 25 settings, three of them at two gains as well. A search of the
+  source checks that the kernels and the gain use no floats.
+- **The built-in constants.** Tests check that CORDIC's follow their formulas, that the polynomials'
+  are minimax ones, and that this page lists the right bounds.
+- **The times.** On a fake clock, each row gets its own setting's time, even on a processor that's
+  shared or that learns the angles. On the real clock, a script only compares times with each other
+  and with the pick. No test checks how accurate a real time is.
+- **The input.** Tests cover reading the command line and a tables file of up to 100,000 tables,
+  what's accepted and refused, which setting a name finds, and the order of the settings. They also
+  cover turning a coefficient's text into a number, and the shortcut around the rounding, which
+  gives 0 for a decimal under a millionth and refuses one of 10 or more.
+- **The output.** All printing but `eval`'s lines is only tested, including the constants, and so is
+  that `eval` prints nothing else, and that nothing outside the kernels and the gain panics.
 
-**Your tables:**
-- No table outside the limits above is accepted.
-- A coefficient is rounded to the nearest 65,536th, with halves away from zero. The rounding refuses
-  it just when its denominator is 0 or its magnitude comes to 2 or more. Decimals under a millionth,
-  or of 10 or more, take a shortcut to 0 or a refusal, which is only tested.
-
-**The commands,** once the command line has been read and the settings have been found:
-- `eval` prints a line for each angle, in order, with the setting's sine and cosine at the gain.
-- The last `--gain` or `--budget` is the one that's used, and no `--gain` means 32768.
-- `check`, `time` and `constants` are each given the named settings, or all of them if you name
-  none.
-- `check` finds each setting's worst errors, and the first angles that have them. It exits with 0
-  just when each setting is within its bound. A table always is, since its bound is measured.
-- `time` makes its rows and its pick from the same times. The call that it times gives the setting's
-  sine and cosine.
-- The pick's stated bound is within your budget, and so is its error at every angle. No setting
-  whose bound is within the budget was timed as faster, and a tie goes to the first one listed. One
-  is picked whenever any qualifies, and the exit code is 1 just when none does.
-
-**Where the proofs stop.** These are only tested:
-- Reading the command line, including refusing a second `--tables` or any wrong value.
-- The rest of reading a tables file, including turning a coefficient's text into a number, and
-  accepting every good line.
-- That a setting's name finds the right kernel and coefficients, and the order of the settings when
-  you name none.
-- That a port's values fit in 32 bits. The proofs use a copy of the steps for a port, in
-  src/porting.stet, whose integers have no limit.
-- Measuring a call's time, and putting it in the right row.
-- All printing but `eval`'s lines, including the constants, and that `eval` prints nothing else.
-- That the program doesn't panic outside the kernels and the gain.
-
-## What's tested
-- The error bounds again, on the built program's output for every angle, against awk's sine and
-  cosine. That covers every built-in setting and six tables, two of them at the limits.
-- The limits on the error at a gain, in the same way, for five settings at five gains.
-- That a port to awk, made from the steps above and the printed constants, matches `eval` at every
-  angle of those settings, and that its coordinates and products fit in 32 bits. For three of them,
-  it also matches at gains of 16384 and 65535.
-- That each built-in bound is the exact worst error, so that a budget never rules out a setting that
-  would have met it, and that the first table above lists those bounds.
-- Reading a tables file: each way that a line can be wrong, mixed line endings, exact halves,
-  numbers of thousands of digits, and a file of 100,000 tables.
-- That CORDIC's tables follow their formulas, and that the polynomials' coefficients are minimax
-  ones rounded to Q16.
-- That the kernels and the gain use no floats, by a search of their source.
-- The timing. With a kernel that takes a known time on a fake clock, each row gets its own setting's
-  time for one call, even if up to 64 other programs take turns at the processor, or if the
-  processor gets faster at runs of angles that it has seen. On the real clock, a script checks that
-  `cordic16` is well behind the cheap settings, that a table's time leaves out measuring it, that
-  the first and last of five copies of a table are within 5%, and that the pick agrees with the
-  printed times. No test checks how accurate a real time is.
-- The command line and the printed tables, including that times are in nanoseconds and what `check`
-  says of a setting that's over its bound. That also covers which gains and commands are refused,
-  repeated options, and that the first unknown setting is named.
+To run the proofs and the tests, use `stet prove` and `stet test --scripts`.
